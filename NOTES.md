@@ -1,0 +1,22 @@
+# Notes
+
+## Open questions
+The spec is a short brief, so these were decided here.
+
+- **How is a picture typed?** The spec gives no notation. README.md has the one that was chosen.
+- **Must the picture's own answer be whole?** The spec asks that only of variants. A picture whose
+  answer is 3.5 or 10/3 is answered, with a remark that it isn't whole.
+- **Must every part be determined?** Only the `?` has to be. A difference can be known when the
+  part that two bars share is not. But there must be some way for every part to be positive.
+- **Does an edge that is further right mean more?** No, since that would be counting characters.
+  To say that one bar is longer, draw the extra part, or a brace across the gap.
+
+## Rules that must always hold
+1. Amounts come from labels, matching fills and aligned edges. Drawing a part wider or narrower
+   changes nothing, as long as the same edges line up.
+2. A picture with too little information is never given an answer.
+3. An answer is exact, and fits the whole picture with every part and brace more than 0.
+4. A picture that does determine one positive answer is never turned down.
+5. Every variant has one positive whole-number answer, which satisfies all of its braces exactly.
+6. A redrawn picture says what the original said: no more, and no less.
+7. Every line of a worked solution is true, and it ends at the answer.
