@@ -1,0 +1,26 @@
+// What a picture says. It holds no columns or widths, so nothing that works from a Picture can
+// count characters.
+import ./fraction { Fraction }
+import ./labels { Notation }
+
+// Edges are numbered in reading order. Those that were drawn in one column are one Edge.
+pub type Edge = Size
+
+// `from` is the left end.
+pub data Span { from: Edge, to: Edge }
+
+// `name` is only a caption, and may be empty.
+pub data Bar { name: Text, line: Int, span: Span }
+
+pub type Place = | part(Span)
+
+// Anything that has a size. `number` is its label, unless it has none or is the question.
+pub data Amount { place: Place, line: Int, fill: Text? = none, number: Fraction? = none }
+
+pub data Picture {
+  bars: List<Bar>,
+  amounts: List<Amount>,
+  question: Size,  // the index of the amount that has the question mark
+  edge_count: Size,
+  notation: Notation,
+}

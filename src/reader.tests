@@ -1,0 +1,58 @@
+import ./fraction { Fraction }
+
+fn complaint(text: Str) -> Text {
+  _ = read(text) catch e { return "{e}" }
+  "no complaint"
+}
+
+fn span(from: Edge, to: Edge) -> Span { Span { from, to } }
+
+test "a part has a fill, a label, both or neither" {
+  drawn = read("Ann [###| 12 |xx ? xx|   |# # #|==3==]")
+  expect drawn.bars == [Bar { name: "Ann", line: 1, span: span(0, 6) }]
+  expect drawn.amounts.map(it => it.fill else "") == ["#", "", "x", "", "#", "="]
+  expect drawn.amounts.filter_map(it => it.number) == [Fraction.from_int(12), Fraction.from_int(3)]
+  expect drawn.question == 2
+}
+
+test "edges in one column are one edge" {
+  drawn = read("[##|##|##]\n// a comment\n[  ?  ]\n [ 5 ]")
+  expect drawn.bars.map(bar => bar.span) == [span(0, 3), span(0, 2), span(4, 5)]
+}
+
+test "columns are counted as an editor shows them" {
+  drawn = read("\u{feff}小明 [🍎🍎]\r\nZoe\u{308}  [ ?\u{a0} ]\r\n")
+  expect drawn.bars.map(bar => bar.span) == [span(0, 1), span(0, 1)]
+}
+
+test "a no-break space isn't a fill" { expect read("[\u{a0}\u{a0}| ? ]").amounts[0].fill is none }
+
+test "a letter after a number is a unit" {
+  drawn = read("[ 5 m | ? |mm 2 m mm]")
+  expect drawn.notation.unit.word == "m"
+  expect drawn.amounts.map(it => it.fill else "") == ["", "", "m"]
+}
+
+test "mistakes in a bar are pointed to" {
+  expect complaint("") == "there's no bar, such as [###|###]"
+  expect complaint("[##]") == "there's no ? to mark the unknown"
+  expect complaint("[ ? | ? ]") == "line 1, column 5: a picture can have only one ?"
+  expect complaint("\nAnn [ ? |##") == "line 2, column 5: this bar has no ]"
+  expect complaint("[ ? ||##]") == "line 1, column 6: two edges need room between them"
+  expect complaint("[ ? | 0 ]") == "line 1, column 7: an amount has to be more than 0"
+  expect complaint("? [##]") == "line 1, column 1: only a name can come before a bar"
+  expect complaint("[ ? ][##]").starts_with("line 1, column 6: a line can hold only one bar")
+  expect complaint("Ann |##|##|").starts_with("line 1, column 1: expected a bar")
+  expect complaint("Ann\t[ ? ]").starts_with("line 1, column 4: a tab hides")
+  expect complaint("[ ? |\u{200b}]") == "line 1, column 6: there's an invisible character here"
+}
+
+test "a part that could be misread is refused" {
+  inside = each("-5", ".5", "## 5", "#=#", "??", "½", "red", "-- -5 --")
+  expect complaint("[ ? |{inside}]").contains("can't read")
+}
+
+test "units can't be mixed" {
+  labels = each("1 kg | 500 g | ?", "25% | 120 | ?", "$5 | 3 | ?", "5 kg | ? g")
+  expect complaint("[{labels}]").ends_with("since units aren't converted")
+}
