@@ -12,7 +12,10 @@ pub data Span { from: Edge, to: Edge }
 // `name` is only a caption, and may be empty.
 pub data Bar { name: Text, line: Int, span: Span }
 
-pub type Place = | part(Span)
+pub type Place =
+  | part(Span)
+  | brace(Span)
+  | total(List<Bar>)  // a brace at the side of some bars
 
 // Anything that has a size. `number` is its label, unless it has none or is the question.
 pub data Amount { place: Place, line: Int, fill: Text? = none, number: Fraction? = none }

@@ -3,7 +3,7 @@
 import ./cells { Mistake }
 import ./labels { Label, Notation, Unit }
 import ./picture { Amount, Bar, Edge, Picture, Place, Span }
-import ./rows { Row }
+import ./rows { Piece, Row, SideMark }
 
 // An amount as it was drawn, with the column to point to if it's wrong.
 data Found { place: Place, line: Int, column: Int, fill: Text? = none, label: Label? }
@@ -13,28 +13,23 @@ pub fn read(text: Str) -> Picture {
   for index, line in text.trim_prefix("\u{feff}").lines() { lines.push(rows.read(index + 1, line)) }
 
   edges = number_edges(lines)
-  var bars = List<Bar>(), found = List<Found>()
-  for row in lines {
-    for part in row.parts {
-      place = Place.part(Span { from: edges[part.from], to: edges[part.to] })
-      found.push(Found {
-        place,
-        line: row.line,
-        column: part.from,
-        fill: part.fill,
-        label: part.label,
-      })
-    }
-
-    if row.parts.first() is some(first) and row.parts.last() is some(last) {
-      span = Span { from: edges[first.from], to: edges[last.to] }
-      bars.push(Bar { name: row.name, line: row.line, span })
-    }
-  }
-
+  bars = lines.filter_map(row => bar_of(row, edges))
   if bars.is_empty() {
     fail Mistake { at: none, message: "there's no bar, such as [###|###]" }
   }
+
+  var found = List<Found>()
+  for row in lines {
+    for part in row.parts {
+      found.push(found_at(:part(span_of(row, part, edges)), row, part))
+    }
+
+    for brace in row.braces {
+      found.push(found_at(:brace(span_of(row, brace, edges)), row, brace))
+    }
+  }
+
+  found.append(find_totals(lines, edges))
 
   Picture {
     bars,
@@ -64,6 +59,77 @@ fn number_edges(lines: [Row]) -> Map<Int, Edge> {
   }
 
   edges
+}
+
+fn found_at(place: Place, row: Row, piece: Piece) -> Found {
+  Found { place, line: row.line, column: piece.from, fill: piece.fill, label: piece.label }
+}
+
+fn bar_of(row: Row, edges: Map<Int, Edge>) -> Bar? {
+  first = try row.parts.first()
+  last = try row.parts.last()
+  Bar { name: row.name, line: row.line, span: Span { from: edges[first.from], to: edges[last.to] } }
+}
+
+fn span_of(row: Row, piece: Piece, edges: Map<Int, Edge>) -> Span {
+  Span { from: edge_at(row, piece.from, edges), to: edge_at(row, piece.to, edges) }
+}
+
+fn edge_at(row: Row, column: Int, edges: Map<Int, Edge>) -> Edge {
+  edges.get(column) else fail Mistake {
+    at: (row.line, column),
+    message: "this end of the brace doesn't line up with an edge of any bar",
+  }
+}
+
+// A total is an unbroken run of side marks down one column.
+fn find_totals(lines: [Row], edges: Map<Int, Edge>) -> List<Found> {
+  var totals = List<Found>()
+  for index, row in lines {
+    for mark in row.side_marks {
+      is_top = index == 0 or mark_in(lines[index - 1], mark.column) is none
+      if is_top { totals.push(read_total(lines[index..], mark.column, edges)) }
+    }
+  }
+
+  totals
+}
+
+fn mark_in(row: Row, column: Int) -> SideMark? {
+  try row.side_marks.first_where(mark => mark.column == column)
+}
+
+// Reads the total whose top is on the first of `lines`.
+fn read_total(lines: [Row], column: Int, edges: Map<Int, Edge>) -> Found {
+  var bars = List<Bar>(), label: Label? = none, label_line = 0
+  for row in lines {
+    mark = mark_in(row, column) else break
+    if mark.is_counted and bar_of(row, edges) is some(bar) { bars.push(bar) }
+    if mark.label is none { continue }
+    if label is not none {
+      fail Mistake {
+        at: (row.line, column),
+        message: "this total already has a label, so draw another total in another column",
+      }
+    }
+
+    label = mark.label
+    label_line = row.line
+  }
+
+  top = (lines[0].line, column)
+  if label is none {
+    fail Mistake {
+      at: top,
+      message: "this total has no label, or its } marks aren't in one column",
+    }
+  }
+
+  if bars.is_empty() {
+    fail Mistake { at: top, message: "this total has no } beside a bar" }
+  }
+
+  Found { place: :total(bars), line: label_line, column, label }
 }
 
 fn find_question(found: [Found]) -> Size {

@@ -56,3 +56,43 @@ test "units can't be mixed" {
   labels = each("1 kg | 500 g | ?", "25% | 120 | ?", "$5 | 3 | ?", "5 kg | ? g")
   expect complaint("[{labels}]").ends_with("since units aren't converted")
 }
+
+test "a brace runs between any two edges" {
+  drawn = read([`{--- 30 ---}`, `[###|###|##]`, `[###]<- 20 >`, `<-?-|--20-->`].join("\n"))
+
+  spans = drawn.amounts.filter_map(it => if it.place is :brace(across) { across } else { none })
+  expect spans == [span(0, 3), span(1, 3), span(0, 1), span(1, 3)]
+  expect drawn.amounts[drawn.question].line == 4
+}
+
+test "a total counts the bars that have its }" {
+  drawn = read(
+    [
+      `A [##]   } 5      }`,
+      `         }        :`,
+      `B [===]  }  } 7   :`,
+      `C [xxxx]    }     } ?`,
+      "",
+      `D [oo]   } 9`,
+    ].join("\n")
+  )
+
+  names = drawn.amounts.filter_map(it => {
+    :total(bars) = it.place else return none
+    bars.map(bar => bar.name).join("")
+  })
+
+  expect names == ["AB", "AC", "BC", "D"]
+}
+
+test "mistakes in a brace are pointed to" {
+  expect complaint("[ ? ]\n<-5-->").starts_with("line 2, column 6: this end of the brace doesn't")
+  expect complaint("[ ? ]\n<--->") == "line 2, column 1: this brace has no label"
+  expect complaint("[ ? ]\n<-5-}") == "line 2, column 1: this brace has no >"
+  expect complaint("[  ?  ]\n<- -5 >").contains("can't read \"-5\"")
+  expect complaint("[ ? ] 12").starts_with("line 1, column 7: expected a bar")
+  expect complaint("[ ? ] } 5\n[##]   }").starts_with("line 2, column 8: this total has no label")
+  expect complaint("[##] } 5\n[==] } ?").starts_with("line 2, column 6: this total already has")
+  expect complaint("[ ? ]\n      } 5") == "line 2, column 7: this total has no } beside a bar"
+  expect complaint("[ ? ] : 5") == "line 1, column 7: a total's label goes after a }"
+}

@@ -6,8 +6,17 @@ import ./labels { Label }
 // What lies between two edges, which are given as columns.
 pub data Piece { from: Int, to: Int, fill: Text? = none, label: Label? = none }
 
+// This line's share of a brace at the side. It's a }, or a : where the brace passes a bar by.
+pub data SideMark { column: Int, is_counted: Bool, label: Label? }
+
 // A line with no bar has no parts.
-pub data Row { line: Int, name: Text = "", parts: List<Piece> = [] }
+pub data Row {
+  line: Int,
+  name: Text = "",
+  parts: List<Piece> = [],
+  braces: List<Piece> = [],
+  side_marks: List<SideMark> = [],
+}
 
 pub fn read(line: Int, text: Str) -> Row {
   var row = Row { line }
@@ -26,16 +35,56 @@ pub fn read(line: Int, text: Str) -> Row {
     at = close + 1
   }
 
-  for cell in drawn[at..] {
-    if cell.text != " " { fail mistake(line, cell, stray_advice(cell.text)) }
+  while at < drawn.size {
+    at = match drawn[at].text {
+      " " => at + 1
+      "\{" => row.read_braces(drawn, at, "}")
+      "<" => row.read_braces(drawn, at, ">")
+      "}" | ":" => row.read_side_mark(drawn, at)
+      "[" => fail mistake(line, drawn[at], "a line can hold only one bar, so divide it with |")
+      else => fail mistake(line, drawn[at], stray_advice)
+    }
   }
 
   row
 }
 
-table stray_advice(text: Str) -> Str {
-  "["  => "a line can hold only one bar, whose parts are divided by |"
-  else => "expected a bar such as [###|###], or a comment that begins with //"
+const stray_advice = "expected a bar [###|###], a brace \{-- 12 --}, a total } 12 or a // comment"
+
+// Reads a brace, which | may divide into several, and returns the index of the cell after it.
+fn Row.read_braces(edit self, drawn: [Cell], open: Size, closer: Str) -> Int {
+  close =
+    find(drawn, open, [closer]) else fail mistake(@line, drawn[open], "this brace has no {closer}")
+
+  for piece in divide(@line, drawn[open..close + 1]) {
+    written = trim(piece[1..piece.size - 1], "-")
+    if text_of(written).is_empty() { fail mistake(@line, piece[0], "this brace has no label") }
+    label = read_label(@line, written, brace_advice)
+    @braces.push(Piece { from: piece[0].column, to: piece[piece.size - 1].column, label })
+  }
+
+  // A brace that touches the end of its line's bar starts from that edge.
+  if open > 0 and drawn[open - 1].text == "]" { @braces[0].from = drawn[open - 1].column }
+  close + 1
+}
+
+const brace_advice = "a brace's label is a number or a ?"
+
+// Returns the index of the cell after the mark and its label.
+fn Row.read_side_mark(edit self, drawn: [Cell], at: Size) -> Int {
+  var mark = SideMark { column: drawn[at].column, is_counted: drawn[at].text == "}", label: none }
+  end = find(drawn, at + 1, ["}", ":"]) else drawn.size
+  written = drawn[at + 1..end]
+  if not text_of(written).is_empty() {
+    if not mark.is_counted {
+      fail mistake(@line, drawn[at], "a total's label goes after a }")
+    }
+
+    mark.label = read_label(@line, written, brace_advice)
+  }
+
+  @side_marks.push(mark)
+  end
 }
 
 // Splits at each |. A piece includes the edges on both of its sides.
