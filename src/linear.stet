@@ -4,7 +4,7 @@
 // place, so a solution in fractions is a solution in whole numbers where `one` is their
 // denominator.
 import big { Integer }
-import ./fraction { Fraction, divide_exactly, gcd }
+import ./fraction { Fraction, divide_exactly, gcd, lcm }
 
 // Elimination takes the later kinds first, so equations about amounts come out free of edges.
 pub type Unknown = one | amount(Size) | edge(Size)
@@ -204,4 +204,106 @@ pub fn System.fixed_value(self, amount: Size) -> Fraction? {
 
 pub spec fn Values.has_value(self, amount: Size, number: Fraction) -> Bool {
   @of(:amount(amount)) * number.denominator.value() == number.numerator.value() * @one.value()
+}
+
+pub spec fn Values.is_positive(self) -> Bool {
+  @one.value() > 0 and every amount in @amounts { amount.value() > 0 }
+}
+
+// Rearranges the system so that `one` and all of the amounts are positive when each free unknown is
+// at its `floor_of`. If that can't be done, this returns the amounts of an equation which shows it.
+//
+// This is the simplex method with nothing to optimize. Always taking the least unknown is Bland's
+// rule, which keeps it from going round in circles.
+pub fn System.make_positive(edit self, floor: Integer) -> List<Size>? {
+  claim every values: Values {
+    if (old self).holds(values) {
+      @holds(values) and (result is none or not values.is_positive())
+    }
+  }
+
+  loop {
+    low = @rows.filter(row => row.is_below(floor)).min_by(row => row.subject.rank())
+      else return none
+    if low.terms.first_where(term => term.times.sign() < 0) is some(helper) {
+      @change_subject(low.subject, helper.unknown)
+    } else {
+      // Positive multiples of positive things can't add up to 0.
+      if not is_positive_sum(low.terms) { panic("only an edge's row has edges, and no term is 0") }
+      return low.terms.filter_map(term => if term.unknown is :amount(index) { index } else { none })
+    }
+  }
+}
+
+pub fn floor_of(unknown: Unknown, floor: Integer) -> Integer {
+  match unknown {
+    :one => Integer.from_int(1)
+    :amount(_) => floor
+    :edge(_) => Integer.from_int(0)
+  }
+}
+
+// Returns true if the subject is below its floor when the free unknowns are at theirs.
+fn Row.is_below(self, floor: Integer) -> Bool {
+  @subject is not :edge(_) and sum_of(@terms, unknown => floor_of(unknown, floor)).sign() > 0
+}
+
+fn sum_of(terms: [Term], value_of: fn(Unknown) -> Integer) -> Integer {
+  var sum = Integer.from_int(0)
+  for term in terms { sum = sum.add(term.times.mul(value_of(term.unknown))) }
+  sum
+}
+
+fn is_positive_sum(terms: [Term]) -> Bool {
+  claim if result {
+    every values: Values {
+      if values.is_positive() { total(terms, values) > 0 }
+    }
+  }
+
+  terms.size > 0 and terms.all(term => term.times.sign() > 0 and term.unknown is not :edge(_))
+}
+
+// Frees `subject`, and uses its row for `next`, which has to be in that row.
+fn System.change_subject(edit self, subject: Unknown, next: Unknown) {
+  claim every values: Values {
+    if (old self).holds(values) { @holds(values) }
+  }
+
+  at = @rows.find_where(row => row.subject == subject) else panic("a subject has a row")
+  @put_row(Row.of(next, @rows.remove(at).terms))
+}
+
+// Returns the solution in which the free unknowns are `free_value`, or the least multiple of that
+// solution which is whole.
+pub fn System.solution(
+  self,
+  amount_count: Size,
+  edge_count: Size,
+  free_value: fn(Unknown) -> Integer,
+) -> Values {
+  var subjects = Map<Unknown, Fraction>(), scale = Integer.from_int(1)
+  for row in @rows {
+    rest = sum_of(row.terms.filter(term => term.unknown != row.subject), free_value)
+    value = Fraction.of(rest.neg(), row.subject_times())
+    scale = lcm(scale, value.denominator)
+    subjects[row.subject] = value
+  }
+
+  Values {
+    one: scaled(subjects.get(:one), free_value(:one), scale),
+    amounts: List.filled_by(
+      amount_count,
+      i => scaled(subjects.get(:amount(i)), free_value(:amount(i)), scale),
+    ),
+    edges: List.filled_by(
+      edge_count,
+      i => scaled(subjects.get(:edge(i)), free_value(:edge(i)), scale),
+    ),
+  }
+}
+
+fn scaled(as_subject: Fraction?, if_free: Integer, scale: Integer) -> Integer {
+  value = as_subject else Fraction.whole(if_free)
+  value.numerator.mul(divide_exactly(scale, value.denominator))
 }

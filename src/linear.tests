@@ -33,3 +33,22 @@ test "one unknown can be fixed while another is free" {
   system = system_of([(2, 0, 0)])
   expect system.fixed_value(0) == over(0, 1) and system.fixed_value(1) is none
 }
+
+test "finds a positive solution of one equation exactly when there is one" {
+  (a, b, c) = (each(-2..=2), each(-2..=2), each(-2..=2))
+  var system = system_of([(a, b, c)])
+  floor = Integer.from_int(3)
+  signs = [a, b, -c]
+  is_possible = signs.any(n => n > 0) == signs.any(n => n < 0)
+  expect (system.make_positive(floor) is none) == is_possible
+  if not is_possible { return }
+
+  values = system.solution(2, 0, unknown => floor_of(unknown, floor))
+  expect values.one.sign() > 0 and values.amounts.all(amount => amount.sign() > 0)
+  expect values.amounts[0].mul_int(a).add(values.amounts[1].mul_int(b)) == values.one.mul_int(c)
+}
+
+test "names amounts that can't all be positive, though neither is fixed" {
+  var system = system_of([(1, 1, 0)])
+  expect system.make_positive(Integer.from_int(1)) == [0, 1]
+}
