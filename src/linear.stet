@@ -185,7 +185,8 @@ pub fn System.is_contradictory(self) -> Bool {
   @rows.any(row => row.terms is [only] and only.unknown is :one and not only.times.is_zero())
 }
 
-// Returns the amount's value if the equations leave it only one.
+// Returns the amount's value if the equations leave it only one. Ask this before `make_positive`,
+// which can hide such a value by making the amount free and `one` a subject.
 pub fn System.fixed_value(self, amount: Size) -> Fraction? {
   claim if result is some(fixed) {
     every values: Values {
