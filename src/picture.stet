@@ -27,3 +27,5 @@ pub data Picture {
   edge_count: Size,
   notation: Notation,
 }
+
+pub fn Picture.bar_on(self, line: Int) -> Bar? { try @bars.first_where(bar => bar.line == line) }
