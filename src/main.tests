@@ -7,8 +7,11 @@ fn with_tool(scene: fn()) {
 
 fn first_line(input: Str) -> Text { "{run_command("", input: input).stdout.lines()[0]}" }
 
-fn refusal(lines: [Str]) -> CommandResult {
-  CommandResult { exit_code: 1, stdout: lines.join("\n") + "\n" }
+// Returns the first paragraph of the report on a picture that has no single answer.
+fn refusal(input: Str) -> List<Text> {
+  result = run_command("", input: input)
+  expect result.exit_code == 1 and result.stderr == ""
+  result.stdout.cut_text("\n\n").0.lines().map(line => "{line}")
 }
 
 test "an answer comes first, in the picture's unit" with scenarios {
@@ -23,34 +26,48 @@ test "an answer comes first, in the picture's unit" with scenarios {
 
 test "too little information gets two answers that fit, and advice" with scenarios {
   with_tool(() => {
-    expect run_command("", input: "Ann: [##|##]   }\nBen: [  ?   ]  } 30") == refusal([
+    expect refusal("Ann: [##|##]   }\nBen: [  ?   ]  } 30") == [
       "No answer: too little information.",
       "Both ? = 10 and ? = 11 fit the picture.",
       "A number on any one of these would settle it:",
       "  part 1 of Ann",
       "  part 2 of Ann",
-    ])
+    ]
 
-    expect run_command("", input: "[ 12 |  ? ]") == refusal([
+    expect refusal("[ 12 |  ? ]") == [
       "No answer: too little information.",
       "Both ? = 12 and ? = 13 fit the picture.",
       "One more number on what is drawn wouldn't be enough.",
-    ])
+    ]
   })
 }
 
 test "a picture that nothing positive fits says why" with scenarios {
   with_tool(() => {
     expect first_line("[ 3 | 4 | ? ]\n<-- 8 -->") == "No answer: the picture contradicts itself."
-    expect run_command("", input: "[ $30 | ? ] } $20")
-      == refusal(["No positive answer: part 2 of the bar on line 1 would have to be -$10."])
+    expect refusal("[ $30 | ? ] } $20")
+      == ["No positive answer: part 2 of the bar on line 1 would have to be -$10."]
     expect first_line("[  5  |  ]\n[ 9 ]\n    <?>")
       == "No positive answer: the brace on line 3 would have to be -4."
-    expect run_command("", input: "A [ 30 | ? ] }\nA [ ]        } 20") == refusal([
+    expect refusal("A [ 30 | ? ] }\nA [ ]        } 20") == [
       "No positive answer: these can't all be more than 0.",
       "  part 2 of A (line 1)",
       "  A (line 2)",
-    ])
+    ]
+  })
+}
+
+test "the equations say where each one comes from" with scenarios {
+  with_tool(() => {
+    input = "Ann [###|###|###] }\nBen [  ?  |  12 ] } 120"
+    expect run_command("", input: input).stdout.contains("""
+      Equations
+        Let a be each # part.
+        Let b be part 1 of Ben.
+        (1)  3a = b + 12         Ann and Ben line up
+        (2)  3a + b + 12 = 120   the total of Ann and Ben
+        ? = b
+      """)
   })
 }
 

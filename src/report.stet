@@ -1,26 +1,33 @@
 // Writes what the teacher reads: the verdict first, and then a section for each thing that follows.
+import unicode
+import ./algebra
+import ./equations { Equations }
 import ./meaning { value_of }
 import ./names { amount_name }
 import ./picture { Picture }
 import ./solver { Doubt, Solution, Verdict }
 
 pub fn write(picture: Picture, verdict: Verdict) -> Text {
-  sections: List<Text> = match verdict {
-    :one_answer(solution) => [answered(picture, solution)]
-    :too_little(doubt) => [undecided(picture, doubt)]
-    :contradictory => ["No answer: the picture contradicts itself."]
-    :forced_too_low(amount, value) => [
-      "No positive answer: {amount_name(picture, amount)} would have to be {picture.notation.label(value)}.",
-    ]
-    :not_all_positive(amounts) => [
-      section(
-        "No positive answer: these can't all be more than 0.",
-        amounts.map(amount => amount_name(picture, amount)),
-      ),
-    ]
-  }
-
+  var sections: List<Text> = [verdict_text(picture, verdict)]
+  setup = equation_lines(picture, equations.of(picture))
+  if not setup.is_empty() { sections.push(section("Equations", setup)) }
   sections.join("\n\n") + "\n"
+}
+
+fn verdict_text(picture: Picture, verdict: Verdict) -> Text {
+  match verdict {
+    :one_answer(solution) => answered(picture, solution)
+    :too_little(doubt) => undecided(picture, doubt)
+    :contradictory => "No answer: the picture contradicts itself."
+    :forced_too_low(amount, value) => {
+      label = picture.notation.label(value)
+      "No positive answer: {amount_name(picture, amount)} would have to be {label}."
+    }
+    :not_all_positive(amounts) => {
+      culprits = amounts.map(amount => amount_name(picture, amount))
+      section("No positive answer: these can't all be more than 0.", culprits)
+    }
+  }
 }
 
 fn section(heading: Str, lines: [Text]) -> Text {
@@ -50,4 +57,29 @@ fn undecided(picture: Picture, doubt: Doubt) -> Text {
   }
 
   "No answer: too little information.\nBoth ? = {first} and ? = {second} fit the picture.\n{advice}"
+}
+
+fn equation_lines(picture: Picture, found: Equations) -> List<Text> {
+  var lines = List<Text>()
+  for letter in found.letters {
+    fill = picture.amounts[letter.amount].fill
+    meaning = if fill is some(mark) {
+      "each {mark} part"
+    } else {
+      amount_name(picture, letter.amount)
+    }
+
+    lines.push("Let {letter.name} be {meaning}.")
+  }
+
+  var columns = List<List<Text>>()
+  for index, equation in found.list {
+    left = algebra.write(equation.left, picture.notation)
+    right = algebra.write(equation.right, picture.notation)
+    columns.push(["({index + 1})", "{left} = {right}", " {equation.reason}"])
+  }
+
+  for line in unicode.format_table(columns, [:right, :left, :left]).lines() { lines.push(line) }
+  if found.question is some(terms) { lines.push("? = {algebra.write(terms, picture.notation)}") }
+  lines
 }
