@@ -31,18 +31,33 @@ pub fn collected(terms: [Term]) -> Expression {
     .sorted_by(term => (term.times.sign() < 0, term.letter is none, term.letter else ""))
 }
 
-pub fn write(terms: [Term], notation: Notation) -> Text {
+// Writes the terms, with any `values` in place of their letters, as in 3 × 27 + 2(b + 12).
+pub fn write(terms: [Term], notation: Notation, values: Map<Text, Expression> = Map()) -> Text {
   if terms.is_empty() { return "0" }
   var text = ""
   for at, term in terms {
     text.add(sign_text(at == 0, term.times.sign() < 0))
     size = term.times.abs()
-    text.add(
-      if term.letter is some(letter) { multiple_text(size, letter) } else { notation.number(size) }
-    )
+    if term.value_in(values) is some(value) {
+      is_alone = terms.size == 1 and term.times == Fraction.from_int(1)
+      text.add(if is_alone { write(value, notation) } else { value_text(size, value, notation) })
+    } else if term.letter is some(letter) {
+      text.add(multiple_text(size, letter))
+    } else {
+      text.add(notation.number(size))
+    }
   }
 
   text
+}
+
+fn value_text(times: Fraction, value: [Term], notation: Notation) -> Text {
+  text = write(value, notation)
+  if number_of(value) is none or text.has('-') or text.has('/') {
+    return multiple_text(times, "({text})")
+  }
+
+  multiple_text(times, if times.numerator.to_int() == 1 { text } else { " × {text}" })
 }
 
 table sign_text(is_first: Bool, is_negative: Bool) -> Str {
@@ -57,4 +72,24 @@ fn multiple_text(times: Fraction, factor: Str) -> Text {
   before = if times.numerator.to_int() == 1 { "" } else { "{times.numerator}" }
   after = if times.is_whole() { "" } else { "/{times.denominator}" }
   "{before}{factor}{after}"
+}
+
+// Replaces each letter that has a value.
+pub fn substituted(terms: [Term], values: Map<Text, Expression>) -> Expression {
+  terms.flat_map(term => if term.value_in(values) is some(value) {
+    multiplied(value, term.times)
+  } else {
+    [term]
+  })
+}
+
+fn Term.value_in(self, values: Map<Text, Expression>) -> Expression? { try values.get(try @letter) }
+
+// Returns the number that collected terms come to, or none if they have a letter.
+pub fn number_of(terms: [Term]) -> Fraction? {
+  match terms {
+    [] => Fraction.from_int(0)
+    [only] if only.letter is none => only.times
+    else => none
+  }
 }

@@ -6,11 +6,18 @@ import ./meaning { value_of }
 import ./names { amount_name }
 import ./picture { Picture }
 import ./solver { Doubt, Solution, Verdict }
+import ./working
 
 pub fn write(picture: Picture, verdict: Verdict) -> Text {
   var sections: List<Text> = [verdict_text(picture, verdict)]
-  setup = equation_lines(picture, equations.of(picture))
+  found = equations.of(picture)
+  setup = equation_lines(picture, found)
   if not setup.is_empty() { sections.push(section("Equations", setup)) }
+  if worked_lines(picture, found, verdict) is some(lines) {
+    heading = if verdict is :contradictory { "The contradiction" } else { "Worked solution" }
+    sections.push(section(heading, lines))
+  }
+
   sections.join("\n\n") + "\n"
 }
 
@@ -82,4 +89,12 @@ fn equation_lines(picture: Picture, found: Equations) -> List<Text> {
   for line in unicode.format_table(columns, [:right, :left, :left]).lines() { lines.push(line) }
   if found.question is some(terms) { lines.push("? = {algebra.write(terms, picture.notation)}") }
   lines
+}
+
+fn worked_lines(picture: Picture, found: Equations, verdict: Verdict) -> List<Text>? {
+  match verdict {
+    :one_answer(solution) => working.to_answer(found, solution.answer, picture.notation)
+    :contradictory => working.to_contradiction(found, picture.notation)
+    :too_little(_) | :forced_too_low(_, _) | :not_all_positive(_) => none
+  }
 }
