@@ -1,5 +1,7 @@
 import ./equations
+import ./meaning
 import ./reader
+import ./sketches
 import ./solver
 
 fn worked(lines: [Str]) -> Text {
@@ -56,4 +58,88 @@ test "a contradiction is worked through" {
       2.5 = 4
     That can't be true.
     """
+}
+
+// Works out one side of a printed equation, such as 3 × 27 + 2(b - 12)/3, with none of the code
+// that wrote it.
+type Calculator { rest: Str, letters: Map<Text, Fraction> }
+
+fn Calculator.skip(edit self, mark: Str) -> Bool {
+  @rest = @rest.strip_prefix(mark) else return false
+  true
+}
+
+fn Calculator.sum(edit self) -> Fraction {
+  var sum = if @skip("-") { @product().neg() } else { @product() }
+  loop {
+    is_added = @skip(" + ")
+    if not is_added and not @skip(" - ") { return sum }
+    sum = sum.add(if is_added { @product() } else { @product().neg() })
+  }
+}
+
+fn Calculator.product(edit self) -> Fraction {
+  var product = @factor()
+  loop {
+    if @skip("/") {
+      product = product.div(@factor())
+    } else if @skip(" × ") or @rest.get(0) is some('(' | 'a'..='z') {
+      product = product.mul(@factor())
+    } else {
+      return product
+    }
+  }
+}
+
+fn Calculator.factor(edit self) -> Fraction {
+  if @skip("(") {
+    inner = @sum()
+    expect @skip(")")
+    return inner
+  }
+
+  length = max(@rest.skip(0, digits_and_point), 1)
+  word = @rest[..length]
+  @rest = @rest[length..]
+  if @letters.get(word) is some(value) { return value }
+  places = (word.cut('.').1 else "").size
+  Fraction.from_int(word.replace(".", "").to_int() else panic("a number"))
+    .div(Fraction.from_int(10.pow(places)))
+}
+
+const digits_and_point = ascii_set("0123456789.")
+
+fn expect_true(equation: Str, letters: Map<Text, Fraction>) {
+  sides = equation.split_text(" = ").map(side => {
+    var calculator = Calculator { rest: side, letters }
+    value = calculator.sum()
+    expect calculator.rest == ""
+    value
+  })
+
+  expect sides.size > 1 and sides.all(side => side == sides[0])
+}
+
+test "every equation and every line of the working is true" (seed: Int, has_errors: Bool) {
+  drawn = reader.read(sketches.sketch(seed, has_errors).typed(0))
+  :one_answer(solution) = solver.solve(drawn) else return
+  found = equations.of(drawn)
+  var letters =
+    Map.of(found.letters, it => (it.name, meaning.value_of(solution.example, it.amount)))
+  letters["?"] = solution.answer
+  for it in found.list {
+    expect_true(equation_text(it.left, it.right, drawn.notation), letters)
+  }
+
+  for line in to_answer(found, solution.answer, drawn.notation) {
+    if line.strip_prefix("So ").map(rest => rest.trim_suffix(".")) is some(last) {
+      expect_true(last, letters)
+    } else if line.strip_prefix("Put ") is some(rest) {
+      for known in rest.cut_text(" into ").0.replace(" and ", ", ").split_text(", ") {
+        expect_true(known, letters)
+      }
+    } else if not line.starts_with("From ") {
+      expect_true(line.trim(), letters)
+    }
+  }
 }
