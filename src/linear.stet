@@ -174,6 +174,9 @@ fn System.put_row(edit self, take added: Row) {
   @rows.push(added)
 }
 
+// Returns true if the equation follows from those in the system.
+pub fn System.implies(self, equation: [Term]) -> Bool { @reduced(equation).is_empty() }
+
 // Returns true if the equations can only hold when `one` is 0.
 pub fn System.is_contradictory(self) -> Bool {
   claim if result {

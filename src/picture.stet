@@ -29,3 +29,11 @@ pub data Picture {
 }
 
 pub fn Picture.bar_on(self, line: Int) -> Bar? { try @bars.first_where(bar => bar.line == line) }
+
+// A total has no single span.
+pub fn Amount.span(self) -> Span? {
+  match @place {
+    :part(span) | :brace(span) => span
+    :total(_) => none
+  }
+}

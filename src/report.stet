@@ -1,6 +1,7 @@
 // Writes what the teacher reads: the verdict first, and then a section for each thing that follows.
 import unicode
 import ./algebra
+import ./drawing
 import ./equations { Equations }
 import ./meaning { value_of }
 import ./names { amount_name }
@@ -16,6 +17,10 @@ pub fn write(picture: Picture, verdict: Verdict) -> Text {
   if worked_lines(picture, found, verdict) is some(lines) {
     heading = if verdict is :contradictory { "The contradiction" } else { "Worked solution" }
     sections.push(section(heading, lines))
+  }
+
+  if verdict is :one_answer(solution) {
+    sections.push(section("Closer to scale", scale_lines(picture, solution)))
   }
 
   sections.join("\n\n") + "\n"
@@ -97,4 +102,10 @@ fn worked_lines(picture: Picture, found: Equations, verdict: Verdict) -> List<Te
     :contradictory => working.to_contradiction(found, picture.notation)
     :too_little(_) | :forced_too_low(_, _) | :not_all_positive(_) => none
   }
+}
+
+fn scale_lines(picture: Picture, solution: Solution) -> List<Text> {
+  lines = drawing.draw(picture, solution.example)
+  if solution.is_all_fixed { return lines }
+  lines + ["// The picture leaves some sizes open, so this is one way that they could be."]
 }

@@ -5,8 +5,8 @@ import ./linear { System, Term, Values, floor_of, term, total }
 import ./meaning { check_fit, distance, edges_agree, fills_agree, fits, length, value_of }
 import ./picture { Picture, Place, Span }
 
-// `example` is one way to give every amount a size. It needn't be the only one.
-pub data Solution { answer: Fraction, example: Values }
+// `example` is one way to give every amount a size. It's the only one if `is_all_fixed`.
+pub data Solution { answer: Fraction, example: Values, is_all_fixed: Bool }
 
 // Two ways to fit the picture that give different answers. `would_settle` has the amounts for which
 // one more label would be enough.
@@ -67,14 +67,28 @@ pub fn solve(picture: Picture) -> Verdict {
 
   example = example_from(picture, positive)
   if system.fixed_value(picture.question) is some(answer) {
-    return :one_answer(Solution { answer, example })
+    fixed = List.filled_by(picture.amounts.size, amount => system.fixed_value(amount) is not none)
+    return :one_answer(Solution { answer, example, is_all_fixed: not fixed.has(false) })
   }
 
   :too_little(find_doubt(picture, system, value_of(example, picture.question)))
 }
 
-// Returns the equations that come from edges and fills, which hold whatever the labels are.
-pub fn unlabeled_system(picture: Picture) -> System {
+// Returns the equations that stay true when the picture is given new numbers. Equal labels stay
+// equal, since a story often uses one number twice, as when Ann gives Ben 12.
+pub fn shape_system(picture: Picture) -> System {
+  var system = unlabeled_system(picture)
+  for i, amount in picture.amounts {
+    if amount.number is none { continue }
+    if picture.amounts[..i].find_where(earlier => earlier.number == amount.number) is some(first) {
+      system.add([term(1, :amount(i)), term(-1, :amount(first))])
+    }
+  }
+
+  system
+}
+
+fn unlabeled_system(picture: Picture) -> System {
   claim every values: Values {
     if edges_agree(picture, values) and fills_agree(picture, values) { result.holds(values) }
   }

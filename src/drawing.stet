@@ -1,0 +1,146 @@
+// Draws a picture in the notation that the reader reads.
+import unicode { display_width }
+import ./linear { Values }
+import ./picture { Amount, Bar, Picture }
+import ./scale
+
+// One line of the drawing. `bar_line` is the line of the original that its bar came from.
+data Line { text: Text = "", bar_line: Int? = none }
+
+// `values` has to fit the picture.
+pub fn draw(picture: Picture, values: Values) -> List<Text> {
+  labels = List.filled_by(picture.amounts.size, index => label_text(picture, index))
+  names = picture.bars.map(bar => if bar.name.is_empty() { 0 } else { display_width(bar.name) + 1 })
+  margin = names.max() else panic("a picture has a bar")
+  columns =
+    scale.columns(picture, values, min_widths(picture, labels)).map(column => column + margin)
+
+  var lines = List<Line>(), last_line = picture.amounts[0].line
+  for index, amount in picture.amounts {
+    span = amount.span() else continue
+    if amount.line > last_line + 1 { lines.push(Line {}) }
+    if lines.is_empty() or amount.line != last_line {
+      lines.push(start_line(picture.bar_on(amount.line)))
+    }
+
+    last_line = amount.line
+
+    (from, to) = (columns[span.from], columns[span.to])
+    if amount.place is :brace(_) and not lines[lines.size - 1].has_room_from(from) {
+      lines.push(Line {})
+    }
+
+    edit line = lines[lines.size - 1]
+    if amount.place is :part(_) {
+      line.add_part(from, to, amount.fill else " ", labels[index])
+    } else {
+      line.add_brace(from, to, labels[index])
+    }
+  }
+
+  // The shorter totals go nearer to the bars.
+  var totals = List<(List<Bar>, Text)>()
+  for index, amount in picture.amounts {
+    if amount.place is :total(bars) { totals.push((bars, labels[index])) }
+  }
+
+  totals.sort_by(((bars, _)) => bars[bars.size - 1].line - bars[0].line)
+  bars_width = widest(lines)
+  for (bars, label) in totals { add_total(edit lines, bars_width, bars, label) }
+
+  lines.map(line => "{line.text.trim_end()}")
+}
+
+fn label_text(picture: Picture, index: Size) -> Text {
+  if index == picture.question { return "?" }
+  picture.amounts[index].number.map(number => picture.notation.label(number)) else ""
+}
+
+// Returns the least distance between each amount's edges. All parts with one fill get the same.
+fn min_widths(picture: Picture, labels: [Text]) -> List<Int> {
+  own = List.filled_by(labels.size, index => min_width(picture.amounts[index], labels[index]))
+  var by_fill = Map<Text, Int>()
+  for index, amount in picture.amounts {
+    edit shared = by_fill.get_or_insert(amount.fill else continue, 0)
+    shared = max(shared, own[index])
+  }
+
+  List.filled_by(
+    own.size,
+    index => picture.amounts[index].fill.map(fill => by_fill[fill]) else own[index],
+  )
+}
+
+fn min_width(amount: Amount, label: Str) -> Int {
+  if amount.place is :brace(_) { return display_width(label) + 4 }
+  fill = amount.fill else return display_width(label) + 2
+  if label.is_empty() {
+    display_width(fill) + 1
+  } else {
+    display_width(label) + 2 * display_width(fill) + 3
+  }
+}
+
+fn start_line(bar: Bar?) -> Line { Line { text: bar?.name else "", bar_line: bar?.line } }
+
+fn Line.width(self) -> Int { display_width(@text) }
+
+// A brace can begin on the line's last edge, or else clear of it. One column on would be touching.
+fn Line.has_room_from(self, column: Int) -> Bool {
+  @text.is_empty() or column == @width() - 1 or column > @width()
+}
+
+// Begins a piece in `column`. If the piece before it ends there, they share a |.
+fn Line.open(edit self, column: Int, opener: Str) {
+  if column < @width() {
+    _ = @text.pop()
+    @text.push('|')
+  } else {
+    @text = unicode.pad_end(@text, column) + opener
+  }
+}
+
+fn Line.add_part(edit self, from: Int, to: Int, fill: Str, label: Str) {
+  @open(from, "[")
+  @text.add(surrounded(label, fill, to - from - 1) + "]")
+}
+
+// A brace on a bar's line is drawn as an arrow, so that it isn't taken for a total.
+fn Line.add_brace(edit self, from: Int, to: Int, label: Str) {
+  (opener, closer) = if @bar_line is none { ("\{", "}") } else { ("<", ">") }
+  if @text.ends_with("]") and from < @width() { @text.add(opener) } else { @open(from, opener) }
+  @text.add(surrounded(label, "-", to - @width()) + closer)
+}
+
+// Centers the label in `room` columns of fill, with a space on each side of it if there's room.
+fn surrounded(label: Str, fill: Str, room: Int) -> Text {
+  step = display_width(fill)
+  has_spaces = not label.is_empty() and room >= display_width(label) + 2 + 2 * step
+  middle = if has_spaces { " {label} " } else { "{label}" }
+  count = (room - display_width(middle)) / step
+  unicode.pad_end(fill.repeat(count / 2) + middle + fill.repeat(count - count / 2), room)
+}
+
+fn widest(lines: [Line]) -> Int {
+  lines.map(line => line.width()).max() else panic("there's a line")
+}
+
+// A total goes to the right of any other that it overlaps or touches, or they would be read as one.
+fn add_total(edit lines: List<Line>, bars_width: Int, bars: [Bar], label: Str) {
+  top = line_of(lines, bars[0])
+  bottom = line_of(lines, bars[bars.size - 1])
+  column = max(bars_width, widest(lines[max(top - 1, 0)..min(bottom + 2, lines.size)])) + 2
+  var counted = List<Int>()
+  for at in top..=bottom {
+    edit line = lines[at]
+    is_passed = line.bar_line is some(bar_line) and not bars.any(bar => bar.line == bar_line)
+    line.text = unicode.pad_end(line.text, column) + if is_passed { ":" } else { "}" }
+    if not is_passed { counted.push(at) }
+  }
+
+  lines[counted[counted.size / 2]].text.add(" {label}")
+}
+
+fn line_of(lines: [Line], bar: Bar) -> Int {
+  lines.find_where(line => line.bar_line == bar.line) else panic("every bar is drawn")
+}

@@ -1,0 +1,92 @@
+import ./reader
+import ./sketches { sketch }
+import ./solver
+
+fn redrawn(lines: [Str]) -> Text {
+  drawn = reader.read(lines.join("\n"))
+  :one_answer(solution) = solver.solve(drawn) else return "no answer"
+  draw(drawn, solution.example).join("\n")
+}
+
+test "parts get widths in proportion" {
+  expect redrawn(["Ann [#|#|#]   }", "              } 120", "Bo  [# ? #  ] }"])
+    == [
+      `Ann [#########|#########|#########]  }`,
+      `                                     } 120`,
+      `Bo  [### ? ###]                      }`,
+    ].join("\n")
+}
+
+test "edges that meet only because of the numbers are kept apart" {
+  expect redrawn(["[#|#|#|#]", "[60  | ?]", "<--120-->"])
+    == [
+      `[##############|##############|##############|##############]`,
+      `[              60              |             ?              ]`,
+      `{--------------------------- 120 ---------------------------}`,
+    ].join("\n")
+}
+
+test "edges that the fills make equal are lined up, and braces share a line if they fit" {
+  expect redrawn(["[#####|#####|#####]", "[####]", "[  20 ]<-20-|--?-->", `{-20--}     {-20--}`])
+    == [
+      `[#########|#########|#########]`,
+      `[#########]`,
+      `[   20    ]<-- 20 --|--- ? --->`,
+      `{-- 20 ---}         {-- 20 ---}`,
+    ].join("\n")
+}
+
+test "totals pass bars by, and share a column if they're apart" {
+  lines = ["A [##]   } 10  }", "               }", "B [===]  } 20  :", "C [ ?  ]       } 40"]
+  expect redrawn(lines)
+    == [
+      `A [#########]                      } 10  }`,
+      `                                         } 40`,
+      `B [===================]            } 20  :`,
+      `C [              ?              ]        }`,
+    ].join("\n")
+}
+
+test "a part that is far too thin still has room for its label" {
+  huge = "1" + "0".repeat(400)
+  expect redrawn(["[# 1 #|##| ? ] } {huge}"]).starts_with("[# 1 #|#####|  ")
+}
+
+// Says what the picture gives for each of its amounts, if that one is asked for.
+fn findings(drawn: Picture) -> List<Text> {
+  List.filled_by(drawn.amounts.size, question => match solver.solve(Picture { ..drawn, question }) {
+    :one_answer(solution) => solution.answer.ratio_text()
+    :too_little(_) => "open"
+    else => "impossible"
+  })
+}
+
+// Totals are read in the order that they're drawn, which a redrawing may change.
+fn read_in_order(text: Str) -> Picture {
+  drawn = reader.read(text)
+  order = List.filled_by(drawn.amounts.size, at => Size(at)).sorted_by(at => {
+    :total(bars) = drawn.amounts[at].place else return ("", false)
+    (bars.map(bar => bar.name).join(""), at == drawn.question)
+  })
+
+  question = order.find(drawn.question) else panic("it's in the list")
+  Picture { ..drawn, amounts: order.map(at => drawn.amounts[at]), question }
+}
+
+test "a redrawn picture says what the original said" (seed: Int, erased: u8) {
+  var original = read_in_order(sketch(seed).typed(0))
+  :one_answer(solution) = solver.solve(original) else return
+  var again = read_in_order(draw(original, solution.example).join("\n"))
+  expect again.question == original.question
+  expect again.bars.map(bar => bar.name) == original.bars.map(bar => bar.name)
+  expect again.amounts.map(it => (it.fill, it.number))
+    == original.amounts.map(it => (it.fill, it.number))
+  expect findings(again) == findings(original)
+
+  // An edge that was lined up by mistake would make up for a missing label.
+  at = Int(erased) % original.amounts.size
+  if original.amounts.count(it => it.number == original.amounts[at].number) > 1 { return }
+  original.amounts[at].number = none
+  again.amounts[at].number = none
+  expect findings(again) == findings(original)
+}

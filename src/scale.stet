@@ -1,0 +1,118 @@
+// Chooses a column for each edge, so that a picture is as close to scale as its labels allow.
+//
+// Edges only share a column if the picture's shape makes them equal. If two met just because of the
+// numbers, the drawing would tell a pupil something that the original didn't.
+import big { Integer }
+import ./linear { Values }
+import ./picture { Edge, Picture, Span }
+import ./solver { distance_terms, shape_system }
+
+// The widths that are tried. Labels can make a drawing wider.
+const narrowest = 30
+const widest = 60
+
+// A part or a brace. `share` is its size as a fraction of the whole picture's width.
+data Stretch { from: Edge, share: F64, min_width: Int, is_part: Bool, fill: Text? }
+
+// The edges that share a column, and the stretches that end there.
+data Stop { edges: List<Edge>, position: Integer, share: F64, arrivals: List<Stretch> }
+
+// Returns each edge's column, from 0. `min_widths` has the columns that each amount needs.
+pub fn columns(picture: Picture, values: Values, min_widths: [Int]) -> List<Int> {
+  stops = find_stops(picture, values, min_widths)
+  layouts =
+    List.filled_by(widest - narrowest + 1, at => lay_out(stops, picture.edge_count, narrowest + at))
+  layouts[layouts.find_min_by(layout => flaws(stops, layout)) else panic("some widths are tried")]
+}
+
+// Returns the stops from left to right.
+fn find_stops(picture: Picture, values: Values, min_widths: [Int]) -> List<Stop> {
+  var positions = copy values.edges
+  positions.sort_with((a, b) => a.compare(b) < 0)
+  extent = positions[positions.size - 1].sub(positions[0])
+
+  shape = shape_system(picture)
+  var stops = List<Stop>(), stop_of = List<Size>()
+  for edge, position in values.edges {
+    same = stops.find_where(stop => {
+      stop.position == position
+        and shape.implies(distance_terms(Span { from: stop.edges[0], to: edge }))
+    })
+
+    at = same else stops.size
+    if same is none {
+      stops.push(Stop {
+        edges: [],
+        position,
+        share: share_of(position.sub(positions[0]), extent),
+        arrivals: [],
+      })
+    }
+
+    stops[at].edges.push(edge)
+    stop_of.push(at)
+  }
+
+  for index, amount in picture.amounts {
+    span = amount.span() else continue
+    stops[stop_of[span.to]].arrivals.push(Stretch {
+      from: span.from,
+      share: share_of(values.amounts[index], extent),
+      min_width: min_widths[index],
+      is_part: amount.place is :part(_),
+      fill: amount.fill,
+    })
+  }
+
+  // Of two stops in one place, the second is pushed aside, and that had better not be a fill's.
+  stops.sort_by(stop => stop.arrivals.all(stretch => stretch.fill is none))
+  stops.sort_with((a, b) => a.position.compare(b.position) < 0)
+  stops
+}
+
+fn share_of(size: Integer, extent: Integer) -> F64 {
+  size.divide_to_float(extent) else panic("nothing is wider than the picture, which isn't empty")
+}
+
+// Each part is rounded by itself, so that equal parts tend to get equal widths.
+fn lay_out(stops: [Stop], edge_count: Size, width: Int) -> List<Int> {
+  var layout = List.filled(edge_count, 0), first_free = 0
+  for stop in stops {
+    var column = first_free
+    if not stop.arrivals.any(stretch => stretch.is_part) {
+      column = max(column, rounded(stop.share, width))
+    }
+
+    for stretch in stop.arrivals {
+      wanted = if stretch.is_part { rounded(stretch.share, width) } else { 0 }
+      column = max(column, layout[stretch.from] + max(wanted, stretch.min_width))
+    }
+
+    for edge in stop.edges { layout[edge] = column }
+    first_free = column + 1
+  }
+
+  layout
+}
+
+fn rounded(share: F64, width: Int) -> Int {
+  (share * F64(width)).round().to_int() else panic("a share is from 0 to 1")
+}
+
+// Returns how many parts differ in width from others with their fill, and then how far from scale
+// the layout is.
+fn flaws(stops: [Stop], layout: [Int]) -> (Int, F64) {
+  extent = F64(layout.max() else panic("a picture has edges"))
+  var fill_widths = Map<Text, Int>(), uneven = 0, error = 0.0
+  for stop in stops {
+    for stretch in stop.arrivals {
+      width = layout[stop.edges[0]] - layout[stretch.from]
+      error += (F64(width) / extent - stretch.share).powi(2)
+      if stretch.fill is some(fill) and fill_widths.get_or_insert(fill, width) != width {
+        uneven += 1
+      }
+    }
+  }
+
+  (uneven, error)
+}
