@@ -278,6 +278,35 @@ fn System.change_subject(edit self, subject: Unknown, next: Unknown) {
   @put_row(Row.of(next, @rows.remove(at).terms))
 }
 
+// Makes the amounts that are smallest in `values` the free ones, so that the others tend to be
+// their sums and not their differences. Each exchange lowers the free amounts' total, so this ends.
+pub fn System.free_smallest(edit self, values: Values) {
+  while @rows.filter_map(row => row.exchange(values)).first() is some((subject, next)) {
+    @change_subject(subject, next)
+  }
+}
+
+// Returns the subject and a larger amount that could take its place.
+fn Row.exchange(self, values: Values) -> (Unknown, Unknown)? {
+  :amount(own) = @subject else return none
+  larger = try @terms.first_where(term => {
+    term.unknown is :amount(other) and values.amounts[other].compare(values.amounts[own]) > 0
+  })
+
+  (@subject, larger.unknown)
+}
+
+// If each free unknown is a multiple of its step, then every subject is a whole number.
+pub fn System.step_of(self, free: Unknown) -> Integer {
+  var step = Integer.from_int(1)
+  for row in @rows {
+    times = times_of(row.terms, free) else continue
+    step = lcm(step, Fraction.of(times, row.subject_times()).denominator)
+  }
+
+  step
+}
+
 // Returns the solution in which the free unknowns are `free_value`, or the least multiple of that
 // solution which is whole.
 pub fn System.solution(

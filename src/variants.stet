@@ -1,0 +1,149 @@
+// Gives a picture new numbers. New sizes are chosen for its parts and the labels are read off them,
+// and then the drawing is read back and solved like any other picture.
+import big { Integer }
+import random
+import ./drawing
+import ./fraction { Fraction, divide_exactly, gcd }
+import ./linear { System, Values }
+import ./meaning { value_of }
+import ./picture { Picture }
+import ./reader
+import ./solver { Solution, is_only_answer, shape_system, solve }
+
+// `picture` is what the reader makes of `text`, which is the drawing that the teacher gets.
+pub type Variant { pub readonly text: Text, picture: Picture, pub readonly solution: Solution }
+  claim reader.read(@text) returns read and identical(read, @picture)
+  claim is_only_answer(@picture, @solution)
+  claim @solution.answer.denominator.value() == 1 and @solution.answer.numerator.value() > 0
+
+fn Variant.of(take text: Text) -> Variant {
+  picture = reader.read(text) catch _ { panic("a variant's drawing can't be read back") }
+  :one_answer(solution) = solve(picture) else panic("a variant has no single answer")
+  if not solution.answer.is_whole() { panic("a variant's answer isn't whole") }
+  Variant { text, picture, solution }
+}
+
+// How many random choices are tried for a variant, before a multiple of the original is used.
+const random_tries = 200
+
+// `typical` has the sizes to stay near, in multiples of `grain`. `steps` is from `System.step_of`.
+type Maker {
+  picture: Picture,
+  system: System,
+  grain: Integer,
+  typical: List<Fraction>,
+  steps: List<Integer>,
+  whole_sizes: List<Integer>,
+  multiple: Int = 0,
+  used_answers: Set<Text>,
+  rng: random.Rng,
+}
+
+// The same seed gives the same variants.
+pub fn make(picture: Picture, solution: Solution, count: Size, seed: Int) -> List<Variant> {
+  claim result.size == count
+
+  var maker = Maker.new(picture, solution, seed), variants = List<Variant>()
+  for _ in 0..count {
+    values = maker.next_values(random_tries)
+    variants.push(Variant.of(drawing.draw(relabeled(picture, values), values).join("\n")))
+  }
+
+  variants
+}
+
+fn relabeled(picture: Picture, values: Values) -> Picture {
+  var changed = copy picture
+  for index, edit amount in changed.amounts {
+    if amount.number is not none { amount.number = value_of(values, index) }
+  }
+
+  changed
+}
+
+fn Maker.new(picture: Picture, solution: Solution, seed: Int) -> Maker {
+  example = solution.example
+  var system = shape_system(picture)
+  system.free_smallest(example)
+
+  // Sizes are counted in grains, unless that would make the smallest less than 1.
+  grain = grain_of(picture.amounts.filter_map(amount => amount.number) + [solution.answer])
+  var unit = grain.mul(example.one), common = Integer.from_int(0)
+  for size in example.amounts {
+    if size.compare(unit) < 0 { unit = size }
+    common = gcd(common, size)
+  }
+
+  Maker {
+    picture,
+    grain,
+    typical: example.amounts.map(size => Fraction.of(size, unit)),
+    steps: List.filled_by(example.amounts.size, amount => system.step_of(:amount(amount))),
+    whole_sizes: example.amounts.map(size => divide_exactly(size, common)),
+    system,
+    used_answers: Set.of([solution.answer.ratio_text()]),
+    rng: random.new(seed),
+  }
+}
+
+// Returns the largest power of ten that divides all of the numbers, so that round numbers stay
+// round.
+fn grain_of(numbers: [Fraction]) -> Integer {
+  var grain = Integer.from_int(1)
+  while numbers.all(number => number.div(Fraction.whole(grain.mul_int(10))).is_whole()) {
+    grain = grain.mul_int(10)
+  }
+
+  grain
+}
+
+// Every multiple of the original fits the picture's shape, and only so many can be used up, so this
+// always ends.
+fn Maker.next_values(edit self, tries: Int) -> Values {
+  var tried = 0
+  loop {
+    sizes = if tried < tries { @random_sizes(tried) } else { @next_multiple() }
+    values = @system.solution(sizes.size, @picture.edge_count, unknown => match unknown {
+      :one => Integer.from_int(1)
+      :amount(index) => sizes[index].mul(@grain)
+      :edge(_) => Integer.from_int(0)
+    })
+
+    if @is_usable(values) {
+      @used_answers.add(value_of(values, @picture.question).ratio_text())
+      return values
+    }
+
+    tried += 1
+  }
+}
+
+// Each try makes the sizes larger and closer to the original's proportions, which leaves more
+// unused answers and fewer parts below 0.
+fn Maker.random_sizes(edit self, tried: Int) -> List<Integer> {
+  overall_percent = @rng.between(70, 150) + 3 * tried
+  spread_percent = 30 * (random_tries - tried) / random_tries
+  var sizes = List<Integer>()
+  for index, step in @steps {
+    percent = overall_percent * (100 + @rng.between(-spread_percent, spread_percent)) / 100
+    per_step = Fraction.of(Integer.from_int(percent), step.mul_int(100))
+    sizes.push(@typical[index].mul(per_step).rounded(:ceiling).mul(step))
+  }
+
+  sizes
+}
+
+fn Maker.next_multiple(edit self) -> List<Integer> {
+  @multiple += 1
+  @whole_sizes.map(size => size.mul_int(@multiple))
+}
+
+// Every part is positive, every label has changed, and no other paper has this answer.
+fn Maker.is_usable(self, values: Values) -> Bool {
+  for index, amount in @picture.amounts {
+    size = value_of(values, index)
+    if size.sign() <= 0 or amount.number == size { return false }
+  }
+
+  not @used_answers.has(value_of(values, @picture.question).ratio_text())
+}

@@ -1,0 +1,80 @@
+import ./meaning
+import ./sketches { sketch }
+
+fn variants_of(text: Str, count: Size, seed: Int = 1) -> List<Variant> {
+  drawn = reader.read(text)
+  :one_answer(solution) = solve(drawn) else return []
+  make(drawn, solution, count, seed)
+}
+
+// Returns the whole numbers in a drawing, without the reader.
+fn numbers_in(text: Str) -> List<Int> {
+  text.split_in(ascii_set_where(c => not c.is_digit())).filter_map(word => word.to_int())
+}
+
+fn answer_of(variant: Variant) -> Int {
+  variant.solution.answer.numerator.to_int() else panic("it's small")
+}
+
+test "the printed numbers satisfy the braces" (seed: Int) {
+  variants = variants_of("[###|###|###] }\n[  ?  |  12 ] } 120", 5, seed)
+  expect variants.size == 5
+  for variant in variants {
+    [extra, total] = numbers_in(variant.text) else panic("two labels")
+    expect 2 * (answer_of(variant) + extra) == total
+    expect total % 6 == 0  // Each # is whole too.
+    expect 60 <= total <= 400
+  }
+}
+
+test "a picture with a fractional answer gets whole variants" (seed: Int) {
+  for variant in variants_of("[##|##|# ? #] } $0.10", 5, seed) {
+    expect numbers_in(variant.text) == [3 * answer_of(variant)]
+  }
+}
+
+test "round numbers stay round, and equal labels stay equal" (seed: Int) {
+  for variant in variants_of("[ 200 | ? | 200 ] } 1,500", 5, seed) {
+    [first, second, total] = numbers_in(variant.text) else panic("three labels")
+    expect first == second and first % 100 == 0 and first + answer_of(variant) + second == total
+  }
+}
+
+test "a thin difference stays positive" (seed: Int) {
+  for variant in variants_of("[ 99999 | ? ] } 100000", 5, seed) {
+    [part, total] = numbers_in(variant.text) else panic("two labels")
+    expect total - part == answer_of(variant) and answer_of(variant) > 1
+  }
+}
+
+test "answers don't repeat, even after the random ones run out" {
+  answers = variants_of("[# 1 #|##] } ?", 60).map(variant => answer_of(variant))
+  expect Set.of(answers + [2]).size == 61
+}
+
+test "a seed repeats its variants, and another gives others" {
+  texts = [1, 1, 2].map(seed => variants_of("[ 37 | ? ] } 112", 3, seed).map(it => copy it.text))
+  expect texts[0] == texts[1] and texts[0] != texts[2]
+}
+
+test "every picture with an answer has variants, with its shape and all new numbers" (seed: Int) {
+  original = reader.read(sketch(seed).typed(0))
+  :one_answer(solution) = solve(original) else return
+  for variant in make(original, solution, 2, seed) {
+    expect variant.solution.answer != solution.answer
+    expect variant.picture.amounts.size == original.amounts.size
+    for index, amount in original.amounts {
+      if amount.place is :total(_) { continue }
+      again = variant.picture.amounts[index]
+      expect again.fill == amount.fill and (again.number is none) == (amount.number is none)
+      if again.number is some(number) { expect number.is_whole() and number != amount.number }
+    }
+  }
+
+  var maker = Maker.new(original, solution, seed)
+  for tries in [random_tries, 0] {
+    values = maker.next_values(tries)
+    expect values.one == Integer.from_int(1)
+    expect meaning.check_fit(relabeled(original, values), values)
+  }
+}
