@@ -1,4 +1,4 @@
-// barmodel [FILE]
+// barmodel [--variants N] [--seed N] [FILE]
 //
 // Reads a bar model from the file, or from standard input, and reports on it.
 import cli
@@ -13,7 +13,11 @@ import ./solver
 //
 //   Ann [#####|#####|#####]  }
 //   Ben [# ? #]              } 120
-data Options { file: cli.FileOrDash? }
+data Options {
+  file: cli.FileOrDash?,
+  variants: Size = 3,  // how many variants to print
+  seed: Int = 1,       // another seed gives other variants
+}
 
 Options is cli.Cli { file as "FILE" }
 
@@ -34,7 +38,8 @@ fn main() -> u8 {
   text = input.utf8() else return report_error(unreadable, "the picture isn't UTF-8 text")
   picture = reader.read(text) catch e { return report_error(unreadable, "{e}") }
   verdict = solver.solve(picture)
-  io.with_stdout(add => add(report.write(picture, verdict))) catch e {
+  output = report.write(picture, verdict, options.variants, options.seed)
+  io.with_stdout(add => add(output)) catch e {
     return report_error(output_lost, "the output is incomplete: {e.text()}")
   }
 

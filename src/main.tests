@@ -11,6 +11,7 @@ fn first_line(input: Str) -> Text { "{run_command("", input: input).stdout.lines
 fn refusal(input: Str) -> List<Text> {
   result = run_command("", input: input)
   expect result.exit_code == 1 and result.stderr == ""
+  expect ["Worked solution", "Closer to scale", "Variant"].all(it => not result.stdout.contains(it))
   result.stdout.cut_text("\n\n").0.lines().map(line => "{line}")
 }
 
@@ -68,6 +69,30 @@ test "the equations say where each one comes from" with scenarios {
         (2)  3a + b + 12 = 120   the total of Ann and Ben
         ? = b
       """)
+  })
+}
+
+test "each printed variant can be given back to the command" with scenarios {
+  with_tool(() => {
+    input = "Ann [###|###|###] }\nBen [  ?  | $12 ] } $120"
+    sections =
+      run_command("--variants 4", input: input).stdout.split_text("\n\nVariant ").map(it => "{it}")
+    expect sections.size == 5
+    for variant in sections[1..] {
+      (heading, some(drawing)) = variant.cut('\n') else panic("a variant has a drawing")
+      answer = (heading.cut('(').1 else "").trim_suffix(")")
+      expect first_line(drawing) == "One answer: {answer}"
+    }
+  })
+}
+
+test "options choose the variants" with scenarios {
+  with_tool(() => {
+    expect run_command("in").stdout.count("\nVariant ") == 3
+    expect run_command("in --variants 0").stdout.count("\nVariant ") == 0
+    expect run_command("in --seed 1") == run_command("in")
+    expect run_command("in --seed 2") != run_command("in")
+    expect run_command("in --variants -1").exit_code == 2
   })
 }
 

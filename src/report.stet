@@ -7,9 +7,10 @@ import ./meaning { value_of }
 import ./names { amount_name }
 import ./picture { Picture }
 import ./solver { Doubt, Solution, Verdict }
+import ./variants
 import ./working
 
-pub fn write(picture: Picture, verdict: Verdict) -> Text {
+pub fn write(picture: Picture, verdict: Verdict, variant_count: Size, seed: Int) -> Text {
   var sections: List<Text> = [verdict_text(picture, verdict)]
   found = equations.of(picture)
   setup = equation_lines(picture, found)
@@ -21,6 +22,10 @@ pub fn write(picture: Picture, verdict: Verdict) -> Text {
 
   if verdict is :one_answer(solution) {
     sections.push(section("Closer to scale", scale_lines(picture, solution)))
+    for index, variant in variants.make(picture, solution, variant_count, seed) {
+      heading = "Variant {index + 1} (? = {picture.notation.label(variant.solution.answer)})"
+      sections.push(section(heading, variant.text.lines().map(line => "{line}")))
+    }
   }
 
   sections.join("\n\n") + "\n"
