@@ -67,7 +67,7 @@ fn Maker.new(picture: Picture, solution: Solution, seed: Int) -> Maker {
   system.free_smallest(example)
 
   // Sizes are counted in grains, unless that would make the smallest less than 1.
-  grain = grain_of(picture.amounts.filter_map(amount => amount.number) + [solution.answer])
+  grain = grain_of(picture.amounts.filter_map(amount => amount.number), solution.answer)
   var unit = grain.mul(example.one), common = Integer.from_int(0)
   for size in example.amounts {
     if size.compare(unit) < 0 { unit = size }
@@ -86,15 +86,17 @@ fn Maker.new(picture: Picture, solution: Solution, seed: Int) -> Maker {
   }
 }
 
-// Returns the largest power of ten that divides all of the numbers, so that round numbers stay
-// round.
-fn grain_of(numbers: [Fraction]) -> Integer {
+// Returns a power of ten that divides all of the numbers, so that round numbers stay round. The
+// answer is left at least five grains, or there would be too few others near it.
+fn grain_of(labels: [Fraction], answer: Fraction) -> Integer {
   var grain = Integer.from_int(1)
-  while numbers.all(number => number.div(Fraction.whole(grain.mul_int(10))).is_whole()) {
+  loop {
+    larger = Fraction.whole(grain.mul_int(10))
+    grains = answer.div(larger)
+    is_round = grains.is_whole() and labels.all(label => label.div(larger).is_whole())
+    if not is_round or grains.numerator.compare(Integer.from_int(5)) < 0 { return grain }
     grain = grain.mul_int(10)
   }
-
-  grain
 }
 
 // Every multiple of the original fits the picture's shape, and only so many can be used up, so this

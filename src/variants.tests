@@ -40,6 +40,10 @@ test "round numbers stay round, and equal labels stay equal" (seed: Int) {
   }
 }
 
+test "a small round answer doesn't hold its variants to round numbers" {
+  expect variants_of("[ 20 | ? ] } 30", 3).all(variant => answer_of(variant) < 20)
+}
+
 test "a thin difference stays positive" (seed: Int) {
   for variant in variants_of("[ 99999 | ? ] } 100000", 5, seed) {
     [part, total] = numbers_in(variant.text) else panic("two labels")
