@@ -1,0 +1,132 @@
+#!/usr/bin/env python3
+"""Gives the built program pictures that are drawn at random, with no thought for whether they make
+sense, and compares what it prints with a second reader and solver that share nothing with it."""
+import os
+import random
+import re
+import subprocess
+import sys
+from fractions import Fraction
+
+
+def read(text):
+    """Returns (size, fill, label) for each amount. A size maps columns to their coefficients."""
+    amounts, totals = [], {}
+    for number, line in enumerate(text.split("\n")):
+        bar = re.search(r"\[.*\]", line)
+        for drawn in re.finditer(r"\[.*\]|<.*?>|\{.*?\}", line):
+            start = drawn.start()
+            left = start - 1 if bar and start == bar.end() else start
+            for inside in drawn.group()[1:-1].split("|"):
+                start += len(inside) + 1
+                fill, label = re.search(r"[#=x]", inside), re.search(r"[\d.?]+", inside)
+                amounts.append(({start: 1, left: -1}, fill and fill[0], label and label[0]))
+                left = start
+            line = line[: drawn.start()] + " " * len(drawn.group()) + line[drawn.end() :]
+        for mark in re.finditer(r"([}:]) ?([\d.?]*)", line):
+            total = totals.pop((number - 1, mark.start()), [{}, None, None])
+            totals[number, mark.start()] = total
+            total[2] = mark[2] or total[2]
+            if bar and mark[1] == "}":
+                total[0] = combine(total[0], 1, {bar.end() - 1: 1, bar.start(): -1}, 1)
+    return amounts + list(totals.values())
+
+
+def combine(a, times_a, b, times_b):
+    sums = {key: Fraction(a.get(key, 0) * times_a + b.get(key, 0) * times_b) for key in {*a, *b}}
+    return {key: value for key, value in sums.items() if value}
+
+
+def is_possible(zeros, positives):
+    """Substitution, and then Fourier-Motzkin elimination. The key "one" holds the constant."""
+    while zeros:
+        zero, *zeros = zeros
+        key = next((key for key in zero if key != "one"), None)
+        if key is None:
+            if zero:
+                return False
+            continue
+        zeros, positives = (
+            [combine(form, 1, zero, -Fraction(form.get(key, 0)) / zero[key]) for form in forms]
+            for forms in (zeros, positives)
+        )
+    while keys := {key for form in positives for key in form} - {"one"}:
+        key = min(keys, key=lambda key: sum(key in form for form in positives))
+        ups = [form for form in positives if form.get(key, 0) > 0]
+        downs = [form for form in positives if form.get(key, 0) < 0]
+        positives = [form for form in positives if key not in form]
+        positives += [combine(up, -down[key], down, up[key]) for up in ups for down in downs]
+        positives = [dict(form) for form in {frozenset(form.items()) for form in positives}]
+    return all(form.get("one", 0) > 0 for form in positives)
+
+
+def can_be(text, sign=None, answer=None):
+    """Can the ? be below (-1), at (0) or above (1) this answer? With neither, can it be anything?"""
+    zeros, positives, fills = [], [], {}
+    for size, fill, label in read(text):
+        positives.append(size)
+        if fill:
+            zeros.append(combine(size, 1, fills.setdefault(fill, size), -1))
+        if label == "?" and answer:
+            excess = combine(size, 1, {"one": Fraction(answer)}, -1)
+            (positives if sign else zeros).append(combine(excess, sign or 1, {}, 0))
+        elif label and label != "?":
+            zeros.append(combine(size, 1, {"one": Fraction(label)}, -1))
+    return is_possible(zeros, positives)
+
+
+def is_only_answer(text, answer):
+    return [can_be(text, sign, answer) for sign in (-1, 0, 1)] == [False, True, False]
+
+
+def random_picture(rng):
+    """Each label is typed as @ at first."""
+    lines, edges = [], set()
+    for _ in range(rng.randint(1, 3)):
+        slots = sorted({rng.choice([0, 0, 0, 2]), *rng.sample(range(1, 8), rng.randint(2, 3))})
+        parts = []
+        for left, right in zip(slots, slots[1:]):
+            label = rng.choice(["@", "", "", ""])
+            parts.append(label.center((right - left) * 6 - 1, rng.choice("##=x  ")))
+        lines.append(" " * (slots[0] * 6) + "[" + "|".join(parts) + "]")
+        edges.update(slots)
+    counted = rng.randint(0, len(lines))
+    for at in range(counted):
+        lines[at] = lines[at].ljust(45) + ("} @" if at == 0 else "}")
+    for _ in range(rng.randint(0 if counted else 1, 2)):
+        left, right = sorted(rng.sample(sorted(edges), 2))
+        lines.append(" " * (left * 6) + "<" + "@".center((right - left) * 6 - 1, "-") + ">")
+    text = "\n".join(lines)
+    labels = ["?"] + [str(rng.randint(1, 9)) for _ in range(text.count("@") - 1)]
+    rng.shuffle(labels)
+    return re.sub("@", lambda _: labels.pop(), text)
+
+
+def check(text):
+    run = subprocess.run([os.environ["PROGRAM"]], input=text, capture_output=True, encoding="utf-8")
+    if answered := re.match(r"One answer: \? = (\S+)", run.stdout):
+        assert run.returncode == 0 and is_only_answer(text, answered[1])
+        scaled, *variants = run.stdout.split("Closer to scale\n")[1].split("\nVariant ")
+        assert is_only_answer(scaled, answered[1]) and len(variants) == 3
+        for variant in variants:
+            heading, drawing = variant.split("\n", 1)
+            assert is_only_answer(drawing, re.fullmatch(r"\d \(\? = ([1-9]\d*)\)", heading)[1])
+        return "one answer"
+    assert run.returncode == 1, run.stderr
+    if both := re.search(r"Both \? = (\S+) and \? = (\S+) fit", run.stdout):
+        assert both[1] != both[2] and can_be(text, 0, both[1]) and can_be(text, 0, both[2])
+        return "too little"
+    assert not can_be(text)
+    return "impossible"
+
+
+counts = {"one answer": 0, "too little": 0, "impossible": 0}
+for seed in range(int(sys.argv[1]) if len(sys.argv) > 1 else 1000):
+    picture = random_picture(random.Random(seed))
+    try:
+        counts[check(picture)] += 1
+    except Exception:
+        print(picture)
+        raise
+print(counts)
+assert min(counts.values()) >= 100
