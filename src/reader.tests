@@ -48,7 +48,7 @@ test "mistakes in a bar are pointed to" {
 }
 
 test "a part that could be misread is refused" {
-  inside = each("-5", ".5", "## 5", "#=#", "??", "½", "red", "-- -5 --")
+  inside = each("-5", ".5", "## 5", "#=#", "??", "½", "\u{1f1e6}", "red", "-- -5 --")
   expect complaint("[ ? |{inside}]").contains("can't read")
 }
 

@@ -49,7 +49,7 @@ pub fn read(line: Int, text: Str) -> Row {
   row
 }
 
-const stray_advice = "expected a bar [###|###], a brace \{-- 12 --}, a total } 12 or a // comment"
+const stray_advice = "expected a bar [###|###], a brace \{-- 12 --} or a total } 12. A comment needs its own line, after //"
 
 // Reads a brace, which | may divide into several, and returns the index of the cell after it.
 fn Row.read_braces(edit self, drawn: [Cell], open: Size, closer: Str) -> Int {
@@ -123,7 +123,9 @@ fn read_part(line: Int, piece: [Cell]) -> Piece {
 
 const part_advice = "a part holds a fill, a label or both, as in [####], [ 12 ] and [## ? ##]"
 
+// A few characters, such as half of a flag, join up when they're repeated, and couldn't be redrawn.
 fn can_fill(text: Str) -> Bool {
+  if unicode.grapheme_count(text.repeat(2)) != 2 { return false }
   first = text.char_list()[0]
   first is not '?' | '['
     and unicode.category(first) is not :decimal_number | :letter_number | :other_number
