@@ -20,3 +20,19 @@ The spec is a short brief, so these were decided here.
 5. Every variant has one positive whole-number answer, which satisfies all of its braces exactly.
 6. A redrawn picture says what the original said: no more, and no less.
 7. Every line of a worked solution is true, and it ends at the answer.
+
+## Other rules that a user would notice
+- A label of 0, a tab, an invisible character and a second `?` are refused, with a line and a column.
+- A name is only a caption. Two bars with the same name needn't be equal.
+- Columns are counted as a terminal shows them, so a Chinese character or an emoji takes two.
+- Numbers are printed as decimals where that's exact, and otherwise as fractions. If any label is a
+  fraction, they all are.
+- A picture with no single answer gets its equations, but no solution, drawing or variants. A
+  contradiction is worked through to the line that is false.
+- A drawing is 30 to 60 columns across, or more if its labels need it. It drops comments. Edges that
+  meet only because of the numbers are drawn a column apart, so as not to give a pupil a new fact.
+- Where the picture leaves some sizes open, the scale drawing picks some that fit, and says so.
+- In a variant every part is a whole number, even if the original had decimals. Every label changes,
+  even one such as 100% or 180°, and no two variants share an answer with each other or the original.
+- Labels that are equal stay equal in a variant, and round hundreds or thousands tend to stay round.
+- The same picture and seed always give the same variants.

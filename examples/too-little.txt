@@ -1,0 +1,3 @@
+// The bars look alike, but nothing says that they are.
+Ann [####|####]   }
+Ben [    ?     ]  } 30
