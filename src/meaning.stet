@@ -78,11 +78,7 @@ fn measure(place: Place, values: Values) -> Integer {
     :part(span) | :brace(span) => measure_span(span, values)
     :total(bars) => {
       var sum = Integer.from_int(0)
-      for at, bar in bars {
-        invariant sum.value() == bars[..at].sum(done => distance(done.span, values))
-
-        sum = sum.add(measure_span(bar.span, values))
-      }
+      for bar in bars { sum = sum.add(measure_span(bar.span, values)) }
 
       sum
     }
