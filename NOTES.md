@@ -29,7 +29,7 @@ The spec is a short brief, so these were decided here.
   fraction, they all are.
 - A picture with no single answer gets its equations, but no solution, drawing or variants. A
   contradiction is worked through to the line that is false.
-- A drawing is 30 to 60 columns across, or more if its labels need it. It drops comments. Edges that
+- A drawing is about 30 to 60 columns across, or more if labels need it. It drops comments. Edges that
   meet only because of the numbers are drawn a column apart, so as not to give a pupil a new fact.
 - Where the picture leaves some sizes open, the scale drawing picks some that fit, and says so.
 - In a variant every part is a whole number, even if the original had decimals. Every label changes,
