@@ -34,5 +34,6 @@ The spec is a short brief, so these were decided here.
 - Where the picture leaves some sizes open, the scale drawing picks some that fit, and says so.
 - In a variant every part is a whole number, even if the original had decimals. Every label changes,
   even one such as 100% or 180°, and no two variants share an answer with each other or the original.
-- Labels that are equal stay equal in a variant, and round hundreds or thousands tend to stay round.
+- In a variant, labels that are equal stay equal and those that differ stay different. Round hundreds
+  or thousands tend to stay round.
 - The same picture and seed always give the same variants.

@@ -140,11 +140,15 @@ fn Maker.next_multiple(edit self) -> List<Integer> {
   @whole_sizes.map(size => size.mul_int(@multiple))
 }
 
-// Every part is positive, every label has changed, and no other paper has this answer.
+// Every part is positive, every label has changed, and no other paper has this answer. Labels that
+// differed still do, or the variant would have a shortcut that the original didn't.
 fn Maker.is_usable(self, values: Values) -> Bool {
+  var old_labels = Map<Integer, Fraction>()
   for index, amount in @picture.amounts {
     size = value_of(values, index)
     if size.sign() <= 0 or amount.number == size { return false }
+    number = amount.number else continue
+    if old_labels.get_or_insert(values.amounts[index], number) != number { return false }
   }
 
   not @used_answers.has(value_of(values, @picture.question).ratio_text())

@@ -40,6 +40,14 @@ test "round numbers stay round, and equal labels stay equal" (seed: Int) {
   }
 }
 
+test "labels that differ stay different, so their edges don't line up" (seed: Int) {
+  text = ["A [ 7 | 20  ]", "B [  5  |  ?   ]", "  <----- 30 --->"].join("\n")
+  for variant in variants_of(text, 4) + variants_of(text, 4, seed) {
+    expect Set.of(numbers_in(variant.text)).size == 4
+    expect variant.picture.edge_count == 5
+  }
+}
+
 test "a small round answer doesn't hold its variants to round numbers" {
   expect variants_of("[ 20 | ? ] } 30", 3).all(variant => answer_of(variant) < 20)
 }
