@@ -27,6 +27,11 @@ test "columns are counted as an editor shows them" {
 
 test "a no-break space isn't a fill" { expect read("[\u{a0}\u{a0}| ? ]").amounts[0].fill is none }
 
+test "a comment may be indented by any kind of space" {
+  indent = each("", "  ", "\t", "\u{a0}", "\u{3000}")
+  expect read("{indent}// A [ 5 ]\nB [ ? ]").bars.map(bar => bar.name) == ["B"]
+}
+
 test "a letter after a number is a unit" {
   drawn = read("[ 5 m | ? |mm 2 m mm]")
   expect drawn.notation.unit.word == "m"

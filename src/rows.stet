@@ -20,7 +20,9 @@ pub data Row {
 
 pub fn read(line: Int, text: Str) -> Row {
   var row = Row { line }
-  if text.trim().starts_with("//") { return row }
+
+  // Any kind of space may come first, or a name could begin with // and be redrawn as a comment.
+  if unicode.trim(text).starts_with("//") { return row }
 
   drawn = cells.split(line, text)
   var at = 0
