@@ -113,14 +113,18 @@ fn Row.of(subject: Unknown, terms: [Term]) -> Row {
 }
 
 fn Row.subject_times(self) -> Integer {
-  times_of(@terms, @subject) else panic("a row's subject is one of its terms")
+  claim result.value() != 0
+
+  times = times_of(@terms, @subject) else panic("a row's subject is one of its terms")
+  if times.is_zero() { panic("collected terms aren't 0") }
+  times
 }
 
 // Uses the row to take its subject out of another equation. Returns none if it isn't there.
 fn Row.eliminate_from(self, terms: [Term]) -> List<Term>? {
   claim if result is some(rest) {
     every values: Values {
-      if @holds(values) and total(terms, values) == 0 { total(rest, values) == 0 }
+      if @holds(values) { (total(rest, values) == 0) == (total(terms, values) == 0) }
     }
   }
 
@@ -151,7 +155,9 @@ pub fn System.add(edit self, equation: [Term]) {
 // Rewrites an equation so that it only has free unknowns.
 fn System.reduced(self, equation: [Term]) -> List<Term> {
   claim every values: Values {
-    if @holds(values) and total(equation, values) == 0 { total(result, values) == 0 }
+    if @holds(values) {
+      (total(result, values) == 0) == (total(equation, values) == 0)
+    }
   }
 
   var terms = collected(equation)
@@ -175,7 +181,15 @@ fn System.put_row(edit self, take added: Row) {
 }
 
 // Returns true if the equation follows from those in the system.
-pub fn System.implies(self, equation: [Term]) -> Bool { @reduced(equation).is_empty() }
+pub fn System.implies(self, equation: [Term]) -> Bool {
+  claim if result {
+    every values: Values {
+      if @holds(values) { total(equation, values) == 0 }
+    }
+  }
+
+  @reduced(equation).is_empty()
+}
 
 // Returns true if the equations can only hold when `one` is 0.
 pub fn System.is_contradictory(self) -> Bool {

@@ -2,7 +2,7 @@
 import big { Integer }
 import ./fraction { Fraction }
 import ./linear { Values }
-import ./picture { Picture, Place, Span }
+import ./picture { Edge, Picture, Place, Span }
 
 // `values` gives each edge a position and each amount a size, all in steps of 1 / `values.one`.
 pub spec fn fits(picture: Picture, values: Values) -> Bool {
@@ -11,6 +11,19 @@ pub spec fn fits(picture: Picture, values: Values) -> Bool {
     and edges_agree(picture, values)
     and fills_agree(picture, values)
     and labels_agree(picture, values)
+}
+
+// What is left of `fits` when the picture is given new numbers. Equal labels stay equal, since a
+// story often uses one number twice, as when Ann gives Ben 12.
+pub spec fn fits_shape(picture: Picture, values: Values) -> Bool {
+  edges_agree(picture, values) and fills_agree(picture, values) and repeats_agree(picture, values)
+}
+
+// The two edges are in one place whatever the numbers are, so lining them up says nothing new.
+pub spec fn must_meet(picture: Picture, a: Edge, b: Edge) -> Bool {
+  every values: Values {
+    if fits_shape(picture, values) { values.of(:edge(a)) == values.of(:edge(b)) }
+  }
 }
 
 pub spec fn edges_agree(picture: Picture, values: Values) -> Bool {
@@ -24,6 +37,17 @@ pub spec fn fills_agree(picture: Picture, values: Values) -> Bool {
     every j in 0..i {
       if picture.amounts[i].fill is not none
           and picture.amounts[i].fill == picture.amounts[j].fill {
+        values.of(:amount(i)) == values.of(:amount(j))
+      }
+    }
+  }
+}
+
+pub spec fn repeats_agree(picture: Picture, values: Values) -> Bool {
+  every i in 0..picture.amounts.size {
+    every j in 0..i {
+      if picture.amounts[i].number is not none
+          and picture.amounts[i].number == picture.amounts[j].number {
         values.of(:amount(i)) == values.of(:amount(j))
       }
     }

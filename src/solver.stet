@@ -2,7 +2,9 @@
 import big { Integer }
 import ./fraction { Fraction }
 import ./linear { System, Term, Values, floor_of, term, total }
-import ./meaning { check_fit, distance, edges_agree, fills_agree, fits, length, value_of }
+import ./meaning {
+  check_fit, distance, edges_agree, fills_agree, fits, fits_shape, length, value_of,
+}
 import ./picture { Picture, Place, Span }
 
 // `example` is one way to give every amount a size. It's the only one if `is_all_fixed`.
@@ -74,9 +76,12 @@ pub fn solve(picture: Picture) -> Verdict {
   :too_little(find_doubt(picture, system, value_of(example, picture.question)))
 }
 
-// Returns the equations that stay true when the picture is given new numbers. Equal labels stay
-// equal, since a story often uses one number twice, as when Ann gives Ben 12.
+// Returns the equations that stay true when the picture is given new numbers.
 pub fn shape_system(picture: Picture) -> System {
+  claim every values: Values {
+    if fits_shape(picture, values) { result.holds(values) }
+  }
+
   var system = unlabeled_system(picture)
   for i, amount in picture.amounts {
     if amount.number is none { continue }
