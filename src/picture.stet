@@ -30,6 +30,10 @@ pub data Picture {
 
 pub fn Picture.bar_on(self, line: Int) -> Bar? { try @bars.first_where(bar => bar.line == line) }
 
+// Counts bars from the top, which a redrawing doesn't change though it may move them to other
+// lines.
+pub fn Picture.bar_number(self, line: Int) -> Int? { @bars.find_where(bar => bar.line == line) }
+
 // A total has no single span.
 pub fn Amount.span(self) -> Span? {
   match @place {
