@@ -1,5 +1,13 @@
 // What it means for a redrawn picture to say what the original said, and a check that it does.
-import ./meaning { must_meet }
+part proofs/likeness
+
+import big { Integer }
+import ./fraction { Fraction }
+import ./linear { Values }
+import ./meaning {
+  can_be, edges_agree, fills_agree, fits, fits_shape, labels_agree, length, must_meet,
+  repeats_agree,
+}
 import ./picture { Amount, Bar, Edge, Picture, Span }
 import ./solver { distance_terms, shape_system }
 
@@ -17,10 +25,40 @@ pub spec fn says_the_same(original: Picture, redrawn: Picture, pairing: Pairing)
     and adds_no_alignment(original, pairing)
 }
 
+// A pupil who is given the redrawing can reach just the answers that the original allows.
+pub proof fn has_the_same_answers(
+  original: Picture,
+  redrawn: Picture,
+  pairing: Pairing,
+  answer: Fraction,
+) {
+  require says_the_same(original, redrawn, pairing)
+
+  claim can_be(redrawn, answer) == can_be(original, answer)
+
+  prove every values: Values {
+    if fits(redrawn, values) and values.has_value(redrawn.question, answer) {
+      can_be(original, answer)
+    }
+  } by {
+    gains_no_answer(original, redrawn, pairing, values, answer)
+  }
+
+  prove every values: Values {
+    if fits(original, values) and values.has_value(original.question, answer) {
+      can_be(redrawn, answer)
+    }
+  } by {
+    loses_no_answer(original, redrawn, pairing, values, answer)
+  }
+}
+
 spec fn is_one_to_one(original: Picture, redrawn: Picture, pairing: Pairing) -> Bool {
   pairing.amounts.size == original.amounts.size
     and redrawn.amounts.size == original.amounts.size
     and (every j in 0..redrawn.amounts.size { pairing.amounts.has(j) })
+    and (every i, j in pairing.amounts { pairing.amounts.find(j) == i })
+    and redrawn.edge_count <= pairing.edges.size
     and every edge in pairing.edges { edge < redrawn.edge_count }
 }
 
@@ -111,11 +149,11 @@ fn check_one_to_one(original: Picture, redrawn: Picture, pairing: Pairing) -> Bo
 
   count = original.amounts.size
   if pairing.amounts.size != count or redrawn.amounts.size != count { return false }
-  for j in 0..count {
-    if not pairing.amounts.has(j) { return false }
+  for i, j in pairing.amounts {
+    if not pairing.amounts.has(i) or pairing.amounts.find(j) != i { return false }
   }
 
-  pairing.edges.all(edge => edge < redrawn.edge_count)
+  redrawn.edge_count <= pairing.edges.size and pairing.edges.all(edge => edge < redrawn.edge_count)
 }
 
 fn check_amounts(original: Picture, redrawn: Picture, pairing: Pairing) -> Bool {

@@ -13,6 +13,12 @@ pub spec fn fits(picture: Picture, values: Values) -> Bool {
     and labels_agree(picture, values)
 }
 
+pub spec fn can_be(picture: Picture, answer: Fraction) -> Bool {
+  any values: Values {
+    fits(picture, values) and values.has_value(picture.question, answer)
+  }
+}
+
 // What is left of `fits` when the picture is given new numbers. Equal labels stay equal, since a
 // story often uses one number twice, as when Ann gives Ben 12.
 pub spec fn fits_shape(picture: Picture, values: Values) -> Bool {
