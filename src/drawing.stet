@@ -1,14 +1,40 @@
-// Draws a picture in the notation that the reader reads.
+// Draws a picture in the notation that the reader reads, and then reads it back to be sure.
 import unicode { display_width }
+import ./likeness { Pairing, says_the_same }
 import ./linear { Values }
 import ./picture { Amount, Bar, Picture }
+import ./reader
 import ./scale
+
+// `text` is indented as it is in the report, so what was read back is just what is printed.
+pub type Drawing {
+  pub readonly text: Text,
+  pub readonly picture: Picture,
+  pub readonly pairing: Pairing,
+}
+  claim reader.read(@text) returns read and identical(read, @picture)
+
+pub spec fn Drawing.shows(self, original: Picture) -> Bool {
+  says_the_same(original, @picture, @pairing)
+}
 
 // One line of the drawing. `bar_line` is the line of the original that its bar came from.
 data Line { text: Text = "", bar_line: Int? = none }
 
 // `values` has to fit the picture.
-pub fn draw(picture: Picture, values: Values) -> List<Text> {
+pub fn draw(picture: Picture, values: Values) -> Drawing {
+  claim result.shows(picture)
+
+  text = draw_lines(picture, values)
+    .map(line => if line.is_empty() { "" } else { "  {line}" })
+    .join("\n")
+  read = reader.read(text) catch _ { panic("a drawing can't be read back") }
+  pairing =
+    likeness.compare(picture, read) else panic("a drawing doesn't say what its picture said")
+  Drawing { text, picture: read, pairing }
+}
+
+fn draw_lines(picture: Picture, values: Values) -> List<Text> {
   labels = List.filled_by(picture.amounts.size, index => label_text(picture, index))
   names = picture.bars.map(bar => if bar.name.is_empty() { 0 } else { display_width(bar.name) + 1 })
   margin = names.max() else panic("a picture has a bar")

@@ -1,11 +1,10 @@
-import ./reader
 import ./sketches { sketch }
 import ./solver
 
 fn redrawn(lines: [Str]) -> Text {
   drawn = reader.read(lines.join("\n"))
   :one_answer(solution) = solver.solve(drawn) else return "no answer"
-  draw(drawn, solution.example).join("\n")
+  draw_lines(drawn, solution.example).join("\n")
 }
 
 test "parts get widths in proportion" {
@@ -52,6 +51,13 @@ test "a part that is far too thin still has room for its label" {
   expect redrawn(["[# 1 #|##| ? ] } {huge}"]).starts_with("[# 1 #|#####|  ")
 }
 
+test "the drawing that is read back is the indented one" {
+  drawn = reader.read("[ 5 ]\n\n[ ? ]")
+  :one_answer(solution) = solver.solve(drawn) else panic("the bars line up")
+  [top, gap, bottom] = draw(drawn, solution.example).text.lines() else panic("three lines")
+  expect top.starts_with("  [ ") and gap == "" and bottom.starts_with("  [ ")
+}
+
 // Says what the picture gives for each of its amounts, if that one is asked for.
 fn findings(drawn: Picture) -> List<Text> {
   List.filled_by(drawn.amounts.size, question => match solver.solve(Picture { ..drawn, question }) {
@@ -76,7 +82,7 @@ fn read_in_order(text: Str) -> Picture {
 test "a redrawn picture says what the original said" (seed: Int, erased: u8) {
   var original = read_in_order(sketch(seed).typed(0))
   :one_answer(solution) = solver.solve(original) else return
-  var again = read_in_order(draw(original, solution.example).join("\n"))
+  var again = read_in_order(draw(original, solution.example).text)
   expect again.question == original.question
   expect again.bars.map(bar => bar.name) == original.bars.map(bar => bar.name)
   expect again.amounts.map(it => (it.fill, it.number))

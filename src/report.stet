@@ -21,10 +21,10 @@ pub fn write(picture: Picture, verdict: Verdict, variant_count: Size, seed: Int)
   }
 
   if verdict is :one_answer(solution) {
-    sections.push(section("Closer to scale", scale_lines(picture, solution)))
+    sections.push(scale_section(picture, solution))
     for index, variant in variants.make(picture, solution, variant_count, seed) {
       heading = "Variant {index + 1} (? = {picture.notation.label(variant.solution.answer)})"
-      sections.push(section(heading, variant.text.lines().map(line => "{line}")))
+      sections.push("{heading}\n{variant.drawing.text}")
     }
   }
 
@@ -109,8 +109,8 @@ fn worked_lines(picture: Picture, found: Equations, verdict: Verdict) -> List<Te
   }
 }
 
-fn scale_lines(picture: Picture, solution: Solution) -> List<Text> {
-  lines = drawing.draw(picture, solution.example)
-  if solution.is_all_fixed { return lines }
-  lines + ["// The picture leaves some sizes open, so this is one way that they could be."]
+fn scale_section(picture: Picture, solution: Solution) -> Text {
+  text = "Closer to scale\n{drawing.draw(picture, solution.example).text}"
+  if solution.is_all_fixed { return text }
+  text + "\n  // The picture leaves some sizes open, so this is one way that they could be."
 }

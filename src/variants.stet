@@ -2,25 +2,21 @@
 // and then the drawing is read back and solved like any other picture.
 import big { Integer }
 import random
-import ./drawing
+import ./drawing { Drawing }
 import ./fraction { Fraction, divide_exactly, gcd }
 import ./linear { System, Values }
 import ./meaning { value_of }
 import ./picture { Picture }
-import ./reader
 import ./solver { Solution, is_only_answer, shape_system, solve }
 
-// `picture` is what the reader makes of `text`, which is the drawing that the teacher gets.
-pub type Variant { pub readonly text: Text, picture: Picture, pub readonly solution: Solution }
-  claim reader.read(@text) returns read and identical(read, @picture)
-  claim is_only_answer(@picture, @solution)
+pub type Variant { pub readonly drawing: Drawing, pub readonly solution: Solution }
+  claim is_only_answer(@drawing.picture, @solution)
   claim @solution.answer.denominator.value() == 1 and @solution.answer.numerator.value() > 0
 
-fn Variant.of(take text: Text) -> Variant {
-  picture = reader.read(text) catch _ { panic("a variant's drawing can't be read back") }
-  :one_answer(solution) = solve(picture) else panic("a variant has no single answer")
+fn Variant.of(take drawn: Drawing) -> Variant {
+  :one_answer(solution) = solve(drawn.picture) else panic("a variant has no single answer")
   if not solution.answer.is_whole() { panic("a variant's answer isn't whole") }
-  Variant { text, picture, solution }
+  Variant { drawing: drawn, solution }
 }
 
 // How many random choices are tried for a variant, before a multiple of the original is used.
@@ -46,7 +42,7 @@ pub fn make(picture: Picture, solution: Solution, count: Size, seed: Int) -> Lis
   var maker = Maker.new(picture, solution, seed), variants = List<Variant>()
   for _ in 0..count {
     values = maker.next_values(random_tries)
-    variants.push(Variant.of(drawing.draw(relabeled(picture, values), values).join("\n")))
+    variants.push(Variant.of(drawing.draw(relabeled(picture, values), values)))
   }
 
   variants

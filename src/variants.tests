@@ -1,4 +1,5 @@
 import ./meaning
+import ./reader
 import ./sketches { sketch }
 
 fn variants_of(text: Str, count: Size, seed: Int = 1) -> List<Variant> {
@@ -20,7 +21,7 @@ test "the printed numbers satisfy the braces" (seed: Int) {
   variants = variants_of("[###|###|###] }\n[  ?  |  12 ] } 120", 5, seed)
   expect variants.size == 5
   for variant in variants {
-    [extra, total] = numbers_in(variant.text) else panic("two labels")
+    [extra, total] = numbers_in(variant.drawing.text) else panic("two labels")
     expect 2 * (answer_of(variant) + extra) == total
     expect total % 6 == 0  // Each # is whole too.
     expect 60 <= total <= 400
@@ -29,13 +30,13 @@ test "the printed numbers satisfy the braces" (seed: Int) {
 
 test "a picture with a fractional answer gets whole variants" (seed: Int) {
   for variant in variants_of("[##|##|# ? #] } $0.10", 5, seed) {
-    expect numbers_in(variant.text) == [3 * answer_of(variant)]
+    expect numbers_in(variant.drawing.text) == [3 * answer_of(variant)]
   }
 }
 
 test "round numbers stay round, and equal labels stay equal" (seed: Int) {
   for variant in variants_of("[ 200 | ? | 200 ] } 1,500", 5, seed) {
-    [first, second, total] = numbers_in(variant.text) else panic("three labels")
+    [first, second, total] = numbers_in(variant.drawing.text) else panic("three labels")
     expect first == second and first % 100 == 0 and first + answer_of(variant) + second == total
   }
 }
@@ -43,8 +44,8 @@ test "round numbers stay round, and equal labels stay equal" (seed: Int) {
 test "labels that differ stay different, so their edges don't line up" (seed: Int) {
   text = ["A [ 7 | 20  ]", "B [  5  |  ?   ]", "  <----- 30 --->"].join("\n")
   for variant in variants_of(text, 4) + variants_of(text, 4, seed) {
-    expect Set.of(numbers_in(variant.text)).size == 4
-    expect variant.picture.edge_count == 5
+    expect Set.of(numbers_in(variant.drawing.text)).size == 4
+    expect variant.drawing.picture.edge_count == 5
   }
 }
 
@@ -54,7 +55,7 @@ test "a small round answer doesn't hold its variants to round numbers" {
 
 test "a thin difference stays positive" (seed: Int) {
   for variant in variants_of("[ 99999 | ? ] } 100000", 5, seed) {
-    [part, total] = numbers_in(variant.text) else panic("two labels")
+    [part, total] = numbers_in(variant.drawing.text) else panic("two labels")
     expect total - part == answer_of(variant) and answer_of(variant) > 1
   }
 }
@@ -65,7 +66,8 @@ test "answers don't repeat, even after the random ones run out" {
 }
 
 test "a seed repeats its variants, and another gives others" {
-  texts = [1, 1, 2].map(seed => variants_of("[ 37 | ? ] } 112", 3, seed).map(it => copy it.text))
+  texts =
+    [1, 1, 2].map(seed => variants_of("[ 37 | ? ] } 112", 3, seed).map(it => copy it.drawing.text))
   expect texts[0] == texts[1] and texts[0] != texts[2]
 }
 
@@ -74,10 +76,10 @@ test "every picture with an answer has variants, with its shape and all new numb
   :one_answer(solution) = solve(original) else return
   for variant in make(original, solution, 2, seed) {
     expect variant.solution.answer != solution.answer
-    expect variant.picture.amounts.size == original.amounts.size
+    expect variant.drawing.picture.amounts.size == original.amounts.size
     for index, amount in original.amounts {
       if amount.place is :total(_) { continue }
-      again = variant.picture.amounts[index]
+      again = variant.drawing.picture.amounts[index]
       expect again.fill == amount.fill and (again.number is none) == (amount.number is none)
       if again.number is some(number) { expect number.is_whole() and number != amount.number }
     }
