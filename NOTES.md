@@ -22,7 +22,8 @@ The spec is a short brief, so these were decided here.
 7. Every line of a worked solution is true, and it ends at the answer.
 
 ## Other rules that a user would notice
-- A label of 0, a tab, an invisible character and a second `?` are refused, with a line and a column.
+- A label of 0, a tab, an invisible character, an accent or a vowel sign with no letter to go on, and
+  a second `?` are refused, with a line and a column.
 - A name is only a caption. Two bars with the same name needn't be equal.
 - Columns are counted as a terminal shows them, so a Chinese character or an emoji takes two.
 - Numbers are printed as decimals where that's exact, and otherwise as fractions. If any label is a

@@ -37,6 +37,11 @@ pub fn split(line: Int, text: Str) -> List<Cell> {
       fail mistake(line, cell, "there's an invisible character here")
     }
 
+    // In a redrawing, it would swallow the space or the edge beside it.
+    if not grapheme.is_ascii() and unicode.grapheme_count(" {grapheme} ") != 3 {
+      fail mistake(line, cell, "this is only part of a character")
+    }
+
     cells.push(cell)
     column += width
   }

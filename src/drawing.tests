@@ -96,3 +96,50 @@ test "a redrawn picture says what the original said" (seed: Int, erased: u8) {
   again.amounts[at].number = none
   expect findings(again) == findings(original)
 }
+
+// Characters that join up, take two columns, change under NFC or are also part of the notation.
+const awkward = [
+  "",
+  " ",
+  "#",
+  "-",
+  "$",
+  "m",
+  "/",
+  "//",
+  ":",
+  ">",
+  "\u{a0}",
+  "\u{301}",
+  "\u{338}",
+  "\u{600}",
+  "\u{93e}",
+  "\u{d4e}",
+  "\u{e33}",
+  "\u{1100}",
+  "\u{1161}",
+  "\u{212b}",
+  "\u{200d}",
+  "\u{fe0f}",
+  "\u{1f3fb}",
+  "小",
+  "🍎",
+  "🇫🇷",
+]
+
+test "an awkward name, fill or unit is refused, or else is redrawn" {
+  var redrawn_count = 0
+  for first in awkward {
+    for second in awkward {
+      odd = "{first}{second}"
+      for text in ["{odd} [ 5 | ? ] } 9", "[{odd}|{odd} ? {odd}] } 9", "[ 5{odd} | ? ] } 9{odd}"] {
+        drawn = reader.read(text) catch _ { continue }
+        :one_answer(solution) = solver.solve(drawn) else continue
+        expect findings(draw(drawn, solution.example).picture) == findings(drawn)
+        redrawn_count += 1
+      }
+    }
+  }
+
+  expect redrawn_count > 400
+}

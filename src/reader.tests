@@ -52,6 +52,12 @@ test "mistakes in a bar are pointed to" {
   expect complaint("[ ? |\u{200b}]") == "line 1, column 6: there's an invisible character here"
 }
 
+test "a mark that would join onto a space is refused" {
+  mark = each("\u{e33}", "\u{93e}", "\u{ff9e}", "\u{1f3fb}")
+  expect complaint("{mark}[ 5 | ? ] } 9") == "line 1, column 1: this is only part of a character"
+  expect complaint("\u{e19}{mark} [ 5 | ? ] } 9") == "no complaint"
+}
+
 test "a part that could be misread is refused" {
   inside = each("-5", ".5", "## 5", "#=#", "??", "½", "\u{1f1e6}", "red", "-- -5 --")
   expect complaint("[ ? |{inside}]").contains("can't read")
