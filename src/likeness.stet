@@ -99,7 +99,7 @@ spec fn span_matches(a: Span, b: Span, pairing: Pairing) -> Bool {
   pairing.edges.get(a.from) == b.from and pairing.edges.get(a.to) == b.to
 }
 
-spec fn adds_no_alignment(original: Picture, pairing: Pairing) -> Bool {
+pub spec fn adds_no_alignment(original: Picture, pairing: Pairing) -> Bool {
   every a in 0..pairing.edges.size {
     every b in 0..a {
       if pairing.edges[a] == pairing.edges[b] { must_meet(original, a, b) }

@@ -4,19 +4,79 @@ import big { Integer }
 import random
 import ./drawing { Drawing }
 import ./fraction { Fraction, divide_exactly, gcd }
+import ./likeness { adds_no_alignment }
 import ./linear { System, Values }
-import ./meaning { value_of }
-import ./picture { Picture }
+import ./meaning { fits_shape, value_of }
+import ./picture { Amount, Picture }
 import ./solver { Solution, is_only_answer, shape_system, solve }
 
-pub type Variant { pub readonly drawing: Drawing, pub readonly solution: Solution }
+// `renumbered` is the original with its new labels, from which `drawing` was made.
+pub type Variant {
+  renumbered: Picture,
+  pub readonly drawing: Drawing,
+  pub readonly solution: Solution,
+}
+  claim @drawing.shows(@renumbered)
   claim is_only_answer(@drawing.picture, @solution)
   claim @solution.answer.denominator.value() == 1 and @solution.answer.numerator.value() > 0
 
-fn Variant.of(take drawn: Drawing) -> Variant {
+pub spec fn Variant.is_variant_of(self, original: Picture) -> Bool {
+  has_new_numbers(original, @renumbered)
+}
+
+// Only the numbers differ. Each one does, and two are equal just where they were equal before.
+spec fn has_new_numbers(original: Picture, renumbered: Picture) -> Bool {
+  identical(renumbered, Picture { ..original, amounts: renumbered.amounts })
+    and renumbered.amounts.size == original.amounts.size
+    and (every i, before in original.amounts {
+      after = renumbered.amounts[i]
+      identical(after, Amount { ..before, number: after.number })
+    })
+    and are_new_labels(original.amounts, renumbered.amounts)
+}
+
+spec fn are_new_labels(before: [Amount], after: [Amount]) -> Bool {
+  before.size == after.size and every i in 0..before.size {
+    (after[i].number is none) == (before[i].number is none)
+      and (before[i].number is none or after[i].number != before[i].number)
+      and every j in 0..i {
+        (after[i].number == after[j].number) == (before[i].number == before[j].number)
+      }
+  }
+}
+
+fn check_new_labels(before: [Amount], after: [Amount]) -> Bool {
+  claim if result { are_new_labels(before, after) }
+
+  if before.size != after.size { return false }
+  for i, amount in before {
+    label = after[i].number
+    if (label is none) != (amount.number is none) { return false }
+    if label is none { continue }
+    if label == amount.number { return false }
+    for j in 0..i {
+      if (label == after[j].number) != (amount.number == before[j].number) { return false }
+    }
+  }
+
+  true
+}
+
+fn Variant.of(original: Picture, values: Values) -> Variant {
+  claim result.is_variant_of(original)
+  claim adds_no_alignment(original, result.drawing.pairing)
+
+  renumbered = relabeled(original, values)
+  if not check_new_labels(original.amounts, renumbered.amounts) {
+    panic("a variant's labels don't follow the original's")
+  }
+
+  prove every sizes: Values { fits_shape(renumbered, sizes) == fits_shape(original, sizes) }
+
+  drawn = drawing.draw(renumbered, values)
   :one_answer(solution) = solve(drawn.picture) else panic("a variant has no single answer")
   if not solution.answer.is_whole() { panic("a variant's answer isn't whole") }
-  Variant { drawing: drawn, solution }
+  Variant { renumbered, drawing: drawn, solution }
 }
 
 // How many random choices are tried for a variant, before a multiple of the original is used.
@@ -38,11 +98,14 @@ type Maker {
 // The same seed gives the same variants.
 pub fn make(picture: Picture, solution: Solution, count: Size, seed: Int) -> List<Variant> {
   claim result.size == count
+  claim every variant in result { variant.is_variant_of(picture) }
+
+  // New numbers never hand a pupil an alignment that the original didn't already force.
+  claim every variant in result { adds_no_alignment(picture, variant.drawing.pairing) }
 
   var maker = Maker.new(picture, solution, seed), variants = List<Variant>()
   for _ in 0..count {
-    values = maker.next_values(random_tries)
-    variants.push(Variant.of(drawing.draw(relabeled(picture, values), values)))
+    variants.push(Variant.of(picture, maker.next_values(random_tries)))
   }
 
   variants

@@ -49,6 +49,14 @@ test "labels that differ stay different, so their edges don't line up" (seed: In
   }
 }
 
+test "the check on new labels rejects one that is kept, lost, split or merged" {
+  before = reader.read("[ 2 | 2 | 3 | ? ]").amounts
+  expect check_new_labels(before, reader.read("[ 3 | 3 | 2 | ? ]").amounts)
+
+  after = each("4 | 4 | 3 | ?", "4 | 4 |   | ?", "4 | 4 | ? | 5", "4 | 5 | 6 | ?", "4 | 4 | 4 | ?")
+  expect not check_new_labels(before, reader.read("[ {after} ]").amounts)
+}
+
 test "a small round answer doesn't hold its variants to round numbers" {
   expect variants_of("[ 20 | ? ] } 30", 3).all(variant => answer_of(variant) < 20)
 }
@@ -76,6 +84,7 @@ test "every picture with an answer has variants, with its shape and all new numb
   :one_answer(solution) = solve(original) else return
   for variant in make(original, solution, 2, seed) {
     expect variant.solution.answer != solution.answer
+    expect variant.drawing.pairing.edges == drawing.draw(original, solution.example).pairing.edges
     expect variant.drawing.picture.amounts.size == original.amounts.size
     for index, amount in original.amounts {
       if amount.place is :total(_) { continue }
