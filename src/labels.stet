@@ -65,8 +65,16 @@ pub fn Notation.number(self, number: Fraction) -> Text {
   number.decimal_text(min_places) else number.ratio_text()
 }
 
+// Only a message about an impossible picture has a negative number, which no label can be.
 pub fn Notation.label(self, number: Fraction) -> Text {
-  sign = if number.sign() < 0 { "-" } else { "" }
+  claim if number.sign() >= 0 {
+    read(result) is some(label) and label.number == number and label.unit == @unit
+  }
+
+  size = if number.sign() < 0 { number.neg() } else { number }
   space = if @unit.word.char_list().first() is some(c) and unicode.is_letter(c) { " " } else { "" }
-  "{sign}{@unit.currency}{@number(number.abs())}{space}{@unit.word}"
+  text = "{@unit.currency}{@number(size)}{space}{@unit.word}"
+  again = read(text) else panic("a label can't be read back")
+  if again.number != size or again.unit != @unit { panic("a label reads back as another") }
+  if number.sign() < 0 { "-{text}" } else { text }
 }

@@ -15,6 +15,10 @@ test "other spellings are tidied" {
   expect rewritten("6/8") == "3/4"
 }
 
+test "a negative number has its sign before the currency" {
+  expect Notation { unit: Unit { currency: "$" } }.label(Fraction.from_int(-10)) == "-$10"
+}
+
 test "a question mark may have a unit" {
   expect read("?") == Label { number: none, unit: Unit {} }
   expect read("? kg") == Label { number: none, unit: Unit { word: "kg" } }
