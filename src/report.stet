@@ -11,27 +11,62 @@ import ./variants
 import ./working
 
 pub fn write(picture: Picture, verdict: Verdict, variant_count: Size, seed: Int) -> Text {
-  var sections: List<Text> = [verdict_text(picture, verdict)]
+  sections(picture, verdict, variant_count, seed).join("\n\n") + "\n"
+}
+
+pub fn sections(picture: Picture, verdict: Verdict, variant_count: Size, seed: Int) -> List<Text> {
+  claim result.first() == verdict_text(picture, verdict)
+
+  // The report ends with the scale drawing and then the variants, each under its own answer.
+  claim if verdict is :one_answer(solution) {
+    made = variants.make(picture, solution, variant_count, seed)
+    first = result.size - variant_count
+    first >= 2
+      and result[first - 1] == scale_section(picture, solution)
+      and every at, variant in made {
+        answer = picture.notation.label(variant.solution.answer)
+        result[first + at] == "Variant {at + 1} (? = {answer})\n{variant.drawing.text}"
+      }
+  }
+
+  var texts: List<Text> = [verdict_text(picture, verdict)]
   found = equations.of(picture)
   setup = equation_lines(picture, found)
-  if not setup.is_empty() { sections.push(section("Equations", setup)) }
+  if not setup.is_empty() { texts.push(section("Equations", setup)) }
   if worked_lines(picture, found, verdict) is some(lines) {
     heading = if verdict is :contradictory { "The contradiction" } else { "Worked solution" }
-    sections.push(section(heading, lines))
+    texts.push(section(heading, lines))
   }
 
   if verdict is :one_answer(solution) {
-    sections.push(scale_section(picture, solution))
+    texts.push(scale_section(picture, solution))
     for index, variant in variants.make(picture, solution, variant_count, seed) {
       heading = "Variant {index + 1} (? = {picture.notation.label(variant.solution.answer)})"
-      sections.push("{heading}\n{variant.drawing.text}")
+      texts.push("{heading}\n{variant.drawing.text}")
     }
   }
 
-  sections.join("\n\n") + "\n"
+  texts
 }
 
 fn verdict_text(picture: Picture, verdict: Verdict) -> Text {
+  claim match verdict {
+    :one_answer(solution) => {
+      line = "One answer: ? = {picture.notation.label(solution.answer)}"
+      is_whole = solution.answer.denominator.value() == 1
+      result == if is_whole { line } else { "{line} (not a whole number)" }
+    }
+    :too_little(doubt) => {
+      first = picture.notation.label(value_of(doubt.first, picture.question))
+      second = picture.notation.label(value_of(doubt.second, picture.question))
+      result.starts_with(
+        "No answer: too little information.\nBoth ? = {first} and ? = {second} fit"
+      )
+    }
+    :contradictory => result == "No answer: the picture contradicts itself."
+    :forced_too_low(_, _) | :not_all_positive(_) => result.starts_with("No positive answer: ")
+  }
+
   match verdict {
     :one_answer(solution) => answered(picture, solution)
     :too_little(doubt) => undecided(picture, doubt)
@@ -48,6 +83,8 @@ fn verdict_text(picture: Picture, verdict: Verdict) -> Text {
 }
 
 fn section(heading: Str, lines: [Text]) -> Text {
+  claim result.starts_with(heading)
+
   var text = "{heading}"
   for line in lines {
     text.add(if line.is_empty() { "\n" } else { "\n  {line}" })
@@ -110,7 +147,14 @@ fn worked_lines(picture: Picture, found: Equations, verdict: Verdict) -> List<Te
 }
 
 fn scale_section(picture: Picture, solution: Solution) -> Text {
+  claim {
+    drawn = "Closer to scale\n{drawing.draw(picture, solution.example).text}"
+    result == drawn or result == "{drawn}\n  // {open_sizes_remark}"
+  }
+
   text = "Closer to scale\n{drawing.draw(picture, solution.example).text}"
-  if solution.is_all_fixed { return text }
-  text + "\n  // The picture leaves some sizes open, so this is one way that they could be."
+  if solution.is_all_fixed { text } else { "{text}\n  // {open_sizes_remark}" }
 }
+
+const open_sizes_remark =
+  "The picture leaves some sizes open, so this is one way that they could be."
