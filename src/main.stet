@@ -29,13 +29,22 @@ fn report_error(exit_code: u8, message: Str) -> u8 {
   io.report(exit_code, "barmodel: {system.unquoted_line(message)}")
 }
 
-fn main() -> u8 {
-  options = cli.read<Options>("barmodel") catch e { return cli.report(e) }
-  input = io.reader_or_stdin(options.file?.path()).read_all() catch e {
-    return report_error(unreadable, "{e}")
+// Prints the report on a picture, and returns the exit code.
+fn respond(text: Str, options: Options) -> u8 {
+  // Unless output is lost, it's the report on the picture's verdict, and the exit code agrees.
+  claim if reader.read(text) returns picture {
+    verdict = solver.solve(picture)
+    sections = report.sections(picture, verdict, options.variants, options.seed)
+    if io.with_stdout failed _ {
+      result == 3
+    } else {
+      io.printed() == sections.join("\n\n") + "\n"
+        and result == if verdict is :one_answer(_) { 0 } else { 1 }
+    }
+  } else {
+    result == 2 and io.printed() == ""
   }
 
-  text = input.utf8() else return report_error(unreadable, "the picture isn't UTF-8 text")
   picture = reader.read(text) catch e { return report_error(unreadable, "{e}") }
   verdict = solver.solve(picture)
   output = report.write(picture, verdict, options.variants, options.seed)
@@ -44,4 +53,27 @@ fn main() -> u8 {
   }
 
   if verdict is :one_answer(_) { 0 } else { no_single_answer }
+}
+
+fn main() -> u8 {
+  // The picture is all of the input, and the options are the command line's.
+  claim before respond(text, _) { last io.Reader.read_all returned input and text == input }
+  claim before respond(_, options) {
+    last cli.read<Options> returned given and identical(options, given)
+  }
+
+  // The response is all that is printed, apart from the help, and it decides the exit code.
+  claim respond.calls.size <= 1
+  claim never uses Stdout except [respond, cli.read, cli.report]
+  claim every respond(_, _) returned code { result == code }
+  claim respond called or cli.report called or result == 2
+  claim not (respond called and cli.report called)
+
+  options = cli.read<Options>("barmodel") catch e { return cli.report(e) }
+  input = io.reader_or_stdin(options.file?.path()).read_all() catch e {
+    return report_error(unreadable, "{e}")
+  }
+
+  text = input.utf8() else return report_error(unreadable, "the picture isn't UTF-8 text")
+  respond(text, options)
 }

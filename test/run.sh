@@ -22,6 +22,11 @@ printf '[ 30 | ? ] } 100\n' > in
 expect_exit 0 "$PROGRAM" in
 expect_text out 'One answer: ? = 70'
 
+if [ -w /dev/full ]; then
+  expect_exit 3 sh -c '"$PROGRAM" in > /dev/full'
+  expect_text err 'the output is incomplete'
+fi
+
 printf '[ 30 | ? ]\n' > in
 expect_exit 1 "$PROGRAM" < in
 expect_text out 'too little information'
