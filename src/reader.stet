@@ -1,5 +1,5 @@
-// Turns the text of a picture into a Picture. Columns are only compared with each other here, and
-// then forgotten.
+// Turns the text of a picture into a Picture.
+import ./alignment { is_stretched }
 import ./cells { Mistake }
 import ./labels { Label, Notation, Unit }
 import ./picture { Amount, Bar, Edge, Picture, Place, Span }
@@ -9,9 +9,45 @@ import ./rows { Piece, Row, SideMark }
 data Found { place: Place, line: Int, column: Int, fill: Text? = none, label: Label? }
 
 pub fn read(text: Str) -> Picture {
+  // The picture comes from the rows alone, so `widths_change_nothing` covers it.
+  claim if read_rows(text) returns lines {
+    if from_rows(lines) returns picture { succeeds and identical(result, picture) } else { fails }
+  } else {
+    fails
+  }
+
+  from_rows(read_rows(text))
+}
+
+// Drawing things wider or narrower changes nothing, as long as the same edges line up.
+pub proof fn widths_change_nothing(before: [Row], after: [Row], moves: Map<Int, Int>) {
+  require is_stretched(before, after, moves)
+
+  claim if from_rows(before) returns first and from_rows(after) returns second {
+    identical(first, second)
+  }
+
+  claim not (from_rows(before) returns _ and from_rows(after) fails _)
+  claim not (from_rows(before) fails _ and from_rows(after) returns _)
+
+  alignment.widths_are_gone(before, after, moves)
+}
+
+fn read_rows(text: Str) -> List<Row> {
   var lines = List<Row>()
   for index, line in text.trim_prefix("\u{feff}").lines() { lines.push(rows.read(index + 1, line)) }
+  lines
+}
 
+fn from_rows(lines: [Row]) -> Picture {
+  assemble(alignment.without_widths(lines)) catch e {
+    (line, index) = e.at else fail e
+    fail Mistake { ..e, at: (line, alignment.columns_of(lines)[index]) }
+  }
+}
+
+// From here on a column is only an index, which says what lines up and not how far apart it is.
+fn assemble(lines: [Row]) -> Picture {
   edges = number_edges(lines)
   bars = lines.filter_map(row => bar_of(row, edges))
   if bars.is_empty() {
