@@ -54,8 +54,21 @@ pub fn find(cells: [Cell], start: Size, marks: [Str]) -> Int? {
   start + try cells[start..].find_where(cell => marks.has(cell.text))
 }
 
+// How many cells at the start are `text`.
+pub spec fn leading(cells: [Cell], text: Str) -> Int {
+  cells.find_where(cell => cell.text != text) else cells.size
+}
+
 // Removes every `text` from both ends.
 pub fn trim(cells: [Cell], text: Str) -> [Cell] {
+  claim {
+    start = leading(cells, text)
+    end = start + result.size
+    end <= cells.size
+      and result == cells[start..end]
+      and every i in 0..cells.size { start <= i < end or cells[i].text == text }
+  }
+
   first = cells.find_where(cell => cell.text != text) else return cells[..0]
   last = cells.find_last_where(cell => cell.text != text) else panic("`first` is such a cell")
   cells[first..last + 1]
