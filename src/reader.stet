@@ -1,6 +1,7 @@
 // Turns the text of a picture into a Picture.
 import ./alignment { is_stretched }
 import ./cells { Mistake }
+import ./fraction { Fraction }
 import ./labels { Label, Notation, Unit }
 import ./picture { Amount, Bar, Edge, Picture, Place, Span }
 import ./rows { Piece, Row, SideMark }
@@ -48,6 +49,13 @@ fn from_rows(lines: [Row]) -> Picture {
 
 // From here on a column is only an index, which says what lines up and not how far apart it is.
 fn assemble(lines: [Row]) -> Picture {
+  // No number or fill is made up.
+  claim if succeeds {
+    every amount in result.amounts {
+      comes_from(amount.place, amount.fill, amount.number, lines, number_edges(lines))
+    }
+  }
+
   edges = number_edges(lines)
   bars = lines.filter_map(row => bar_of(row, edges))
   if bars.is_empty() {
@@ -56,11 +64,17 @@ fn assemble(lines: [Row]) -> Picture {
 
   var found = List<Found>()
   for row in lines {
+    invariant every it in found { it.comes_from(lines, edges) }
+
     for part in row.parts {
+      invariant every it in found { it.comes_from(lines, edges) }
+
       found.push(found_at(:part(span_of(row, part, edges)), row, part))
     }
 
     for brace in row.braces {
+      invariant every it in found { it.comes_from(lines, edges) }
+
       found.push(found_at(:brace(span_of(row, brace, edges)), row, brace))
     }
   }
@@ -81,17 +95,59 @@ fn assemble(lines: [Row]) -> Picture {
   }
 }
 
+// A part or a brace has the fill and the number of a piece between the same columns, and a total
+// has the number of a side mark.
+spec fn comes_from(
+  place: Place,
+  fill: Text?,
+  number: Fraction?,
+  lines: [Row],
+  edges: Map<Int, Edge>,
+) -> Bool {
+  any row in lines {
+    match place {
+      :part(span) => any part in row.parts { is_piece(part, span, fill, number, edges) }
+      :brace(span) => any brace in row.braces { is_piece(brace, span, fill, number, edges) }
+      :total(_) => fill is none
+        and any mark in row.side_marks { mark.label is some(label) and label.number == number }
+    }
+  }
+}
+
+spec fn is_piece(
+  piece: Piece,
+  span: Span,
+  fill: Text?,
+  number: Fraction?,
+  edges: Map<Int, Edge>,
+) -> Bool {
+  edges.get(piece.from) == span.from
+    and edges.get(piece.to) == span.to
+    and piece.fill == fill
+    and piece.label?.number == number
+}
+
+spec fn Found.comes_from(self, lines: [Row], edges: Map<Int, Edge>) -> Bool {
+  comes_from(@place, @fill, @label?.number, lines, edges)
+}
+
 fn Found.mistake(self, message: Str) -> Mistake { Mistake { at: (@line, @column), message } }
 
 // Returns the Edge for each column in which some bar has one.
 fn number_edges(lines: [Row]) -> Map<Int, Edge> {
+  // Edges in different columns are never taken for one.
+  claim every a, first in result {
+    every b, second in result { a == b or first != second }
+  }
+
   var edges = Map<Int, Edge>()
-  for row in lines {
-    for part in row.parts {
-      for column in [part.from, part.to] {
-        if not edges.has(column) { edges[column] = edges.size }
-      }
+  for column in lines.flat_map(row => row.parts.flat_map(part => [part.from, part.to])) {
+    invariant every _, edge in edges { edge < edges.size }
+    invariant every a, first in edges {
+      every b, second in edges { a == b or first != second }
     }
+
+    if not edges.has(column) { edges[column] = edges.size }
   }
 
   edges
@@ -120,6 +176,10 @@ fn edge_at(row: Row, column: Int, edges: Map<Int, Edge>) -> Edge {
 
 // A total is an unbroken run of side marks down one column.
 fn find_totals(lines: [Row], edges: Map<Int, Edge>) -> List<Found> {
+  claim if succeeds {
+    every total in result { total.comes_from(lines, edges) }
+  }
+
   var totals = List<Found>()
   for index, row in lines {
     for mark in row.side_marks {
@@ -137,8 +197,14 @@ fn mark_in(row: Row, column: Int) -> SideMark? {
 
 // Reads the total whose top is on the first of `lines`.
 fn read_total(lines: [Row], column: Int, edges: Map<Int, Edge>) -> Found {
+  claim if succeeds { result.comes_from(lines, edges) }
+
   var bars = List<Bar>(), label: Label? = none, label_line = 0
   for row in lines {
+    invariant label is none or any earlier in lines {
+      any it in earlier.side_marks { it.label == label }
+    }
+
     mark = mark_in(row, column) else break
     if mark.is_counted and bar_of(row, edges) is some(bar) { bars.push(bar) }
     if mark.label is none { continue }

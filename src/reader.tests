@@ -1,5 +1,3 @@
-import ./fraction { Fraction }
-
 fn complaint(text: Str) -> Text {
   _ = read(text) catch e { return "{e}" }
   "no complaint"
