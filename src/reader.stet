@@ -56,6 +56,18 @@ fn assemble(lines: [Row]) -> Picture {
     }
   }
 
+  // No part or brace is left out.
+  claim if succeeds {
+    every row in lines {
+      every piece in row.parts + row.braces {
+        any amount in result.amounts {
+          amount.span() is some(span)
+            and is_piece(piece, span, amount.fill, amount.number, number_edges(lines))
+        }
+      }
+    }
+  }
+
   edges = number_edges(lines)
   bars = lines.filter_map(row => bar_of(row, edges))
   if bars.is_empty() {
@@ -63,20 +75,11 @@ fn assemble(lines: [Row]) -> Picture {
   }
 
   var found = List<Found>()
-  for row in lines {
+  for at, row in lines {
     invariant every it in found { it.comes_from(lines, edges) }
+    invariant every done in lines[..at] { has_pieces_of(found, done, edges) }
 
-    for part in row.parts {
-      invariant every it in found { it.comes_from(lines, edges) }
-
-      found.push(found_at(:part(span_of(row, part, edges)), row, part))
-    }
-
-    for brace in row.braces {
-      invariant every it in found { it.comes_from(lines, edges) }
-
-      found.push(found_at(:brace(span_of(row, brace, edges)), row, brace))
-    }
+    found.append(find_pieces(row, edges))
   }
 
   found.append(find_totals(lines, edges))
@@ -131,6 +134,19 @@ spec fn Found.comes_from(self, lines: [Row], edges: Map<Int, Edge>) -> Bool {
   comes_from(@place, @fill, @label?.number, lines, edges)
 }
 
+spec fn has_pieces_of(found: [Found], row: Row, edges: Map<Int, Edge>) -> Bool {
+  every piece in row.parts + row.braces {
+    any it in found { it.is_piece(piece, edges) }
+  }
+}
+
+spec fn Found.is_piece(self, piece: Piece, edges: Map<Int, Edge>) -> Bool {
+  match @place {
+    :part(span) | :brace(span) => is_piece(piece, span, @fill, @label?.number, edges)
+    :total(_) => false
+  }
+}
+
 fn Found.mistake(self, message: Str) -> Mistake { Mistake { at: (@line, @column), message } }
 
 // Returns the Edge for each column in which some bar has one.
@@ -151,6 +167,18 @@ fn number_edges(lines: [Row]) -> Map<Int, Edge> {
   }
 
   edges
+}
+
+fn find_pieces(row: Row, edges: Map<Int, Edge>) -> List<Found> {
+  claim if succeeds {
+    has_pieces_of(result, row, edges) and every it in result { it.comes_from([row], edges) }
+  }
+
+  parts = row.parts.map(part => found_at(:part(span_of(row, part, edges)), row, part))
+  braces = row.braces.map(brace => found_at(:brace(span_of(row, brace, edges)), row, brace))
+  found = parts + braces
+  prove every i, piece in row.parts + row.braces { found[i].is_piece(piece, edges) }
+  found
 }
 
 fn found_at(place: Place, row: Row, piece: Piece) -> Found {
