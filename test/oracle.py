@@ -1,6 +1,7 @@
 #!/usr/bin/env python3
 """Gives the built program pictures that are drawn at random, with no thought for whether they make
 sense, and compares what it prints with a second reader and solver that share nothing with it."""
+import itertools
 import os
 import random
 import re
@@ -11,6 +12,11 @@ from fractions import Fraction
 
 def read(text):
     """Returns (size, fill, label) for each amount. A size maps columns to their coefficients."""
+    pieces, totals = read_apart(text)
+    return pieces + totals
+
+
+def read_apart(text):
     amounts, totals = [], {}
     for number, line in enumerate(text.split("\n")):
         bar = re.search(r"\[.*\]", line)
@@ -29,7 +35,7 @@ def read(text):
             total[2] = mark[2] or total[2]
             if bar and mark[1] == "}":
                 total[0] = combine(total[0], 1, {bar.end() - 1: 1, bar.start(): -1}, 1)
-    return amounts + list(totals.values())
+    return amounts, list(totals.values())
 
 
 def combine(a, times_a, b, times_b):
@@ -79,6 +85,42 @@ def is_only_answer(text, answer):
     return [can_be(text, sign, answer) for sign in (-1, 0, 1)] == [False, True, False]
 
 
+def must_meet(amounts, a, b):
+    """Are two columns in one place whatever the numbers are, if equal labels stay equal?"""
+    zeros, firsts = [], {}
+    for size, fill, label in amounts:
+        zeros += [combine(size, 1, firsts.setdefault(key, size), -1) for key in (fill, label) if key]
+    return not is_possible(zeros, [{a: 1, b: -1}])
+
+
+def is_same_problem(text, drawing, keeps_numbers):
+    (pieces, totals), (new_pieces, new_totals) = read_apart(text), read_apart(drawing)
+    if len(pieces) != len(new_pieces):
+        return False
+    moves = {pair for old, new in zip(pieces, new_pieces) for pair in zip(old[0], new[0])}
+    for (a, moved_a), (b, moved_b) in itertools.combinations(moves, 2):
+        if a == b or (moved_a == moved_b and not must_meet(pieces + totals, a, b)):
+            return False
+
+    def moved(size):
+        result = {}
+        for column, times in size.items():
+            result = combine(result, 1, {dict(moves)[column]: times}, 1)
+        return result
+
+    def matches(olds, news):
+        labels = {(old[2], new[2]) for old, new in zip(olds, news)}
+        return (
+            [(moved(size), fill) for size, fill, _ in olds] == [tuple(new[:2]) for new in news]
+            and len(labels) == len({old for old, _ in labels}) == len({new for _, new in labels})
+            and all((old == new) == (keeps_numbers or old in (None, "?")) for old, new in labels)
+            and all(new not in (None, "?") for old, new in labels if old != new)
+        )
+
+    orders = itertools.permutations(new_totals)
+    return any(matches(pieces + totals, new_pieces + list(order)) for order in orders)
+
+
 def random_picture(rng):
     """Each label is typed as @ at first."""
     lines, edges = [], set()
@@ -102,15 +144,56 @@ def random_picture(rng):
     return re.sub("@", lambda _: labels.pop(), text)
 
 
+def crowded_picture(rng):
+    """Has true labels, braces that touch a bar or share a line, and totals that pass bars by."""
+    places = sorted(rng.sample(range(rng.choice([10, 30, 300])), 8))
+    bars = [sorted(rng.sample(range(8), rng.randint(2, 4))) for _ in range(rng.randint(1, 3))]
+    edges = sorted({slot for bar in bars for slot in bar})
+
+    def inside(left, right, is_brace):
+        size = places[right] - places[left]
+        label = str(size) if is_brace or rng.random() < 0.6 else ""
+        fill = "-" if is_brace else rng.choice([" ", {1: "#", 2: "=", 3: "x"}.get(size, " ")])
+        return label.center((right - left) * 7 - 1, fill)
+
+    def pieces(slots, is_brace):
+        return "|".join(inside(left, right, is_brace) for left, right in zip(slots, slots[1:]))
+
+    def with_brace(line, first_slot):
+        free = [slot for slot in edges if slot >= first_slot]
+        if len(free) < 2 or rng.random() < 0.5:
+            return line
+        slots = sorted(rng.sample(free, rng.randint(2, min(len(free), 3))))
+        touches = len(line) > slots[0] * 7
+        return line.ljust(slots[0] * 7) + "<" + pieces(slots, True)[touches:] + ">"
+
+    rows = []
+    for bar in bars:
+        line = " " * (bar[0] * 7) + "[" + pieces(bar, False) + "]"
+        rows.append((with_brace(line, bar[-1]), places[bar[-1]] - places[bar[0]]))
+        if rng.random() < 0.4:
+            rows.append((with_brace("", 0), 0))
+    lines = [line.ljust(52) for line, _ in rows]
+    for _ in range(rng.randint(1, 3)):
+        marks = ["}"] + [rng.choice("}:") for _ in rows[1 : rng.randint(1, len(rows))]]
+        marks[0] += f" {sum(size for (_, size), mark in zip(rows, marks) if mark == '}')}"
+        lines = [a + b.ljust(8) for a, b in itertools.zip_longest(lines, marks, fillvalue="")]
+    text = "\n".join(lines)
+    asked = rng.choice(list(re.finditer(r"\d+", text)))
+    return text[: asked.start()] + "?".ljust(len(asked[0])) + text[asked.end() :]
+
+
 def check(text):
     run = subprocess.run([os.environ["PROGRAM"]], input=text, capture_output=True, encoding="utf-8")
     if answered := re.match(r"One answer: \? = (\S+)", run.stdout):
         assert run.returncode == 0 and is_only_answer(text, answered[1])
         scaled, *variants = run.stdout.split("Closer to scale\n")[1].split("\nVariant ")
         assert is_only_answer(scaled, answered[1]) and len(variants) == 3
+        assert is_same_problem(text, scaled, keeps_numbers=True)
         for variant in variants:
             heading, drawing = variant.split("\n", 1)
             assert is_only_answer(drawing, re.fullmatch(r"\d \(\? = ([1-9]\d*)\)", heading)[1])
+            assert is_same_problem(text, drawing, keeps_numbers=False)
         return "one answer"
     assert run.returncode == 1, run.stderr
     if both := re.search(r"Both \? = (\S+) and \? = (\S+) fit", run.stdout):
@@ -122,11 +205,11 @@ def check(text):
 
 counts = {"one answer": 0, "too little": 0, "impossible": 0}
 for seed in range(int(sys.argv[1]) if len(sys.argv) > 1 else 1000):
-    picture = random_picture(random.Random(seed))
-    try:
-        counts[check(picture)] += 1
-    except Exception:
-        print(picture)
-        raise
+    for picture in random_picture(random.Random(seed)), crowded_picture(random.Random(seed)):
+        try:
+            counts[check(picture)] += 1
+        except Exception:
+            print(picture)
+            raise
 print(counts)
 assert min(counts.values()) >= 100
