@@ -30,6 +30,11 @@ test "a true picture gets its hidden answer, or none for lack of information" {
   expect 300 < answered < 900
 }
 
+test "the scale drawing says so just when it had to pick some sizes" {
+  expect report_on("[    | 7 | 5 ]\n[    ]<--?--->").contains("leaves some sizes open")
+  expect not report_on("[ 3  | 7 | 5 ]\n[    ]<--?--->").contains("leaves some sizes open")
+}
+
 table Mark | text: Str {
   space    | " "
   open     | "["

@@ -1,4 +1,5 @@
 import ./reader
+import ./sketches { sketch }
 
 fn verdict_on(lines: [Str]) -> Text {
   drawn = reader.read(lines.join("\n"))
@@ -63,4 +64,15 @@ test "a picture that nothing positive fits" {
   expect verdict_on(["[ 20 | ? ] } 20"]) == "amount 1 is 0"
   expect verdict_on(["[ 30 |  |  ] } 20", "[ 4 ]", "<-?->"]) == "[1, 2] aren't all positive"
   expect verdict_on(["[##| ? ]", "[######]"]) == "amount 1 is 0"
+}
+
+test "a number settles a doubt just where the advice says that it would" (seed: Int) {
+  drawn = reader.read(sketch(seed).typed(0))
+  :too_little(doubt) = solve(drawn) else return
+  for amount in 0..drawn.amounts.size {
+    if amount == drawn.question { continue }
+    var labeled = copy drawn
+    labeled.amounts[amount].number = value_of(doubt.first, amount)
+    expect (solve(labeled) is :one_answer(_)) == doubt.would_settle.has(amount)
+  }
 }
