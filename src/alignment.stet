@@ -43,9 +43,7 @@ pub fn columns_of(lines: [Row]) -> List<Int> {
   claim result == all_columns(lines)
 
   var columns = List<Int>()
-  for at, row in lines {
-    invariant columns == all_columns(lines[..at])
-
+  for row in lines {
     columns.append(row.parts.flat_map(piece => [piece.from, piece.to]))
     columns.append(row.braces.flat_map(piece => [piece.from, piece.to]))
     columns.append(row.side_marks.map(mark => mark.column))

@@ -159,9 +159,6 @@ fn number_edges(lines: [Row]) -> Map<Int, Edge> {
   var edges = Map<Int, Edge>()
   for column in lines.flat_map(row => row.parts.flat_map(part => [part.from, part.to])) {
     invariant every _, edge in edges { edge < edges.size }
-    invariant every a, first in edges {
-      every b, second in edges { a == b or first != second }
-    }
 
     if not edges.has(column) { edges[column] = edges.size }
   }

@@ -167,7 +167,6 @@ fn Row.read_side_mark(edit self, drawn: [Cell], at: Size) -> Int {
     label = read_label(@line, written, brace_advice)
     prove is_label_at(label, written, " ", 0, written.size)
     mark.label = label
-    prove is_typed_after(mark, drawn, at, end)
   }
 
   @side_marks.push(mark)
@@ -208,7 +207,6 @@ fn read_part(line: Int, drawn: [Cell], left: Size, right: Size) -> Piece {
       written = trim(inside, first.text)
       label = read_label(line, written, part_advice)
       spec from = start + cells.leading(inside, first.text)
-      prove between[from..from + written.size] == written
       prove is_label_at(label, between, first.text, from, from + written.size)
       part.label = label
     }

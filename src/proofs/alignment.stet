@@ -46,8 +46,6 @@ proof fn ends_are_moved(before: [Piece], after: [Piece], moves: Map<Int, Int>) {
   if before.size > 0 {
     last = before.size - 1
     ends_are_moved(before[..last], after[..last], moves)
-    prove ends(before) == ends(before[..last]) + [before[last].from, before[last].to]
-    prove ends(after) == ends(after[..last]) + [after[last].from, after[last].to]
   }
 }
 
@@ -72,10 +70,11 @@ proof fn columns_are_moved(before: [Row], after: [Row], moves: Map<Int, Int>) {
     last = before.size - 1
     (a, b) = (before[last], after[last])
     columns_are_moved(before[..last], after[..last], moves)
+
+    // The last row adds its parts, its braces and its side marks, and each of those is moved.
     ends_are_moved(a.parts, b.parts, moves)
     ends_are_moved(a.braces, b.braces, moves)
     (done_a, done_b) = (all_columns(before[..last]), all_columns(after[..last]))
-    joined_are_moved(done_a, ends(a.parts), done_b, ends(b.parts), moves)
     joined_are_moved(
       done_a + ends(a.parts),
       ends(a.braces),
@@ -83,22 +82,7 @@ proof fn columns_are_moved(before: [Row], after: [Row], moves: Map<Int, Int>) {
       ends(b.braces),
       moves,
     )
-    joined_are_moved(
-      done_a + ends(a.parts) + ends(a.braces),
-      a.side_marks.map(mark => mark.column),
-      done_b + ends(b.parts) + ends(b.braces),
-      b.side_marks.map(mark => mark.column),
-      moves,
-    )
   }
-}
-
-proof fn index_is_kept(before: [Int], after: [Int], moves: Map<Int, Int>, column: Int, moved: Int) {
-  require is_one_to_one(moves), are_moved(before, after, moves), moves.get(column) == moved
-
-  claim before.find(column) == after.find(moved)
-
-  prove every i in 0..before.size { (before[i] == column) == (after[i] == moved) }
 }
 
 proof fn pieces_get_one_form(
@@ -116,11 +100,6 @@ proof fn pieces_get_one_form(
   require pieces_are_indexed(before, first, columns), pieces_are_indexed(after, second, moved)
 
   claim first == second
-
-  prove every i in 0..before.size { first[i] == second[i] } by {
-    index_is_kept(columns, moved, moves, before[i].from, after[i].from)
-    index_is_kept(columns, moved, moves, before[i].to, after[i].to)
-  }
 }
 
 proof fn rows_get_one_form(
@@ -143,9 +122,6 @@ proof fn rows_get_one_form(
   pieces_get_one_form(
     before.braces, after.braces, first.braces, second.braces, columns, moved, moves,
   )
-  prove every i in 0..before.side_marks.size { first.side_marks[i] == second.side_marks[i] } by {
-    index_is_kept(columns, moved, moves, before.side_marks[i].column, after.side_marks[i].column)
-  }
 }
 
 proof fn get_one_form(

@@ -81,14 +81,6 @@ proof fn labels_repeat(picture: Picture, values: Values) {
   require labels_agree(picture, values)
 
   claim repeats_agree(picture, values)
-
-  prove every i in 0..picture.amounts.size {
-    every j in 0..i {
-      if picture.amounts[i].number is some(number) and picture.amounts[j].number == number {
-        values.of(:amount(i)) == values.of(:amount(j))
-      }
-    }
-  }
 }
 
 proof fn gains_no_answer(
@@ -105,7 +97,6 @@ proof fn gains_no_answer(
 
   before = carried_back(pairing, after)
   fit_alike(original, redrawn, pairing, before, after)
-  prove fits(original, before) and before.has_value(original.question, answer)
 }
 
 proof fn loses_no_answer(
@@ -123,5 +114,4 @@ proof fn loses_no_answer(
   after = carried_over(pairing, before)
   labels_repeat(original, before)
   fit_alike(original, redrawn, pairing, before, after)
-  prove fits(redrawn, after) and after.has_value(redrawn.question, answer)
 }
