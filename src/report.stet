@@ -17,16 +17,13 @@ pub fn write(picture: Picture, verdict: Verdict, variant_count: Size, seed: Int)
 pub fn sections(picture: Picture, verdict: Verdict, variant_count: Size, seed: Int) -> List<Text> {
   claim result.first() == verdict_text(picture, verdict)
 
-  // The report ends with the scale drawing and then the variants, each under its own answer.
+  // With an answer, the report ends with the scale drawing and then the variants.
   claim if verdict is :one_answer(solution) {
-    made = variants.make(picture, solution, variant_count, seed)
-    first = result.size - variant_count
+    ending = variant_sections(picture, solution, variant_count, seed)
+    first = result.size - ending.size
     first >= 2
       and result[first - 1] == scale_section(picture, solution)
-      and every at, variant in made {
-        answer = picture.notation.label(variant.solution.answer)
-        result[first + at] == "Variant {at + 1} (? = {answer})\n{variant.drawing.text}"
-      }
+      and result[first..] == ending
   }
 
   var texts: List<Text> = [verdict_text(picture, verdict)]
@@ -40,10 +37,7 @@ pub fn sections(picture: Picture, verdict: Verdict, variant_count: Size, seed: I
 
   if verdict is :one_answer(solution) {
     texts.push(scale_section(picture, solution))
-    for index, variant in variants.make(picture, solution, variant_count, seed) {
-      heading = "Variant {index + 1} (? = {picture.notation.label(variant.solution.answer)})"
-      texts.push("{heading}\n{variant.drawing.text}")
-    }
+    texts.append(variant_sections(picture, solution, variant_count, seed))
   }
 
   texts
@@ -158,3 +152,20 @@ fn scale_section(picture: Picture, solution: Solution) -> Text {
 
 const open_sizes_remark =
   "The picture leaves some sizes open, so this is one way that they could be."
+
+fn variant_sections(picture: Picture, solution: Solution, count: Size, seed: Int) -> List<Text> {
+  // Each variant's drawing comes under its own answer.
+  claim result.size == count
+  claim every at, variant in variants.make(picture, solution, count, seed) {
+    answer = picture.notation.label(variant.solution.answer)
+    result[at] == "Variant {at + 1} (? = {answer})\n{variant.drawing.text}"
+  }
+
+  var texts = List<Text>()
+  for index, variant in variants.make(picture, solution, count, seed) {
+    heading = "Variant {index + 1} (? = {picture.notation.label(variant.solution.answer)})"
+    texts.push("{heading}\n{variant.drawing.text}")
+  }
+
+  texts
+}
