@@ -10,6 +10,9 @@ The spec is a short brief, so these were decided here.
   part that two bars share is not. But there must be some way for every part to be positive.
 - **Does an edge that is further right mean more?** No, since that would be counting characters.
   To say that one bar is longer, draw the extra part, or a brace across the gap.
+- **May a drawing line up edges that the original didn't?** Only where fills, or a label that is used
+  twice, put them in one place whatever the numbers are. Two parts of 7 that start together are drawn
+  ending together, but 3 and 4 under a 7 are kept a column apart from it.
 
 ## Rules that must always hold
 1. Amounts come from labels, matching fills and aligned edges. Drawing a part wider or narrower
@@ -17,9 +20,11 @@ The spec is a short brief, so these were decided here.
 2. A picture with too little information is never given an answer.
 3. An answer is exact, and fits the whole picture with every part and brace more than 0.
 4. A picture that does determine one positive answer is never turned down.
-5. Every variant has one positive whole-number answer, which satisfies all of its braces exactly.
+5. Every variant is the original problem with new numbers. It has one positive whole-number answer,
+   which satisfies all of its braces exactly.
 6. A redrawn picture says what the original said: no more, and no less.
 7. Every line of a worked solution is true, and it ends at the answer.
+8. The first line and the exit code are the verdict's, and a variant's heading has its own answer.
 
 ## Other rules that a user would notice
 - A label of 0, a tab, an invisible character, an accent or a vowel sign with no letter to go on, and
@@ -36,5 +41,6 @@ The spec is a short brief, so these were decided here.
 - In a variant every part is a whole number, even if the original had decimals. Every label changes,
   even one such as 100% or 180°, and no two variants share an answer with each other or the original.
 - In a variant, labels that are equal stay equal and those that differ stay different. Round hundreds
-  or thousands tend to stay round.
+  or thousands tend to stay round. A picture with many labels that are close together gets larger
+  numbers, to keep them apart.
 - The same picture and seed always give the same variants.

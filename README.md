@@ -86,27 +86,47 @@ This has three totals, and its answer is 10.
 ## How far it can be trusted
 
 Arithmetic is exact, with numbers of any size. src/meaning.stet says what it means for amounts to fit
-a picture. The proofs start from the picture as it was read, and cover runs that finish.
+a picture, and src/likeness.stet what it means for a drawing to say the same as another. The proofs
+cover runs that finish.
 
 **Proved**
+- Every number in the picture is read from a label's own characters. All else between the edges of a
+  part or a brace is spaces, fill or dashes, and adds nothing to its number.
+- Once each line has been split into its parts, braces and totals, widths change nothing: if the same
+  marks line up, the picture is the same. No part or brace is then dropped, no number or fill is made
+  up, and the edges of parts and braces are joined just where they're in one column.
 - If an answer is given, every way to fit the picture gives that answer. So a picture with too little
   information is never answered.
 - If a picture is called contradictory, or said to have no positive answer, then no positive amounts
   fit it.
+- The first line gives the verdict and its answer, the two answers offered for a doubt are the two
+  that were found to fit, and each variant's heading gives that variant's answer. The drawings that are
+  printed are the ones that were checked.
+- The exit code is 0 or 1 as the verdict has one answer or not, and 3 if the report couldn't be
+  written. A picture that can't be read gets 2, and no report.
 
 **Checked on every run,** where a failure would stop the program before it prints anything. It's
 proved that these checks can't be skipped, and that they're enough.
 - An answer comes with amounts that are all positive and fit every label, fill, edge and brace.
 - "Too little information" comes with two ways to fit the picture that give different answers.
-- Each variant's drawing, when it's read back, has just one answer, which is positive and whole and
-  satisfies all of its braces.
+- The scale drawing, when it's read back, has the original's bars, names, parts, fills, labels, braces
+  and totals, with the `?` in the same place. Edges that lined up still do, and no others do unless
+  they would meet whatever the numbers were. So it allows just the answers that the original does.
+- The same goes for each variant, except that every number is new. Two of its labels are equal just
+  where the original's were.
+- Each variant's drawing has just one answer, which is positive and whole and satisfies all of its
+  braces.
+- Each answer above, and each label in a drawing, reads back as the same number and unit.
 
 **Only tested**
-- Reading the text, including that widths change nothing, and writing the numbers and the report.
-- That every picture gets a verdict, and every answered one gets its variants.
+- Splitting a line: which column each character is in, where its bars, braces and totals are, and
+  which fill a part has. So it's only tested that widths change nothing in this first step.
+- Which number a label's characters stand for, which bars a total counts, and which amount has the
+  `?`. The checks above read back with this same reader, so they would share its mistakes.
+- That every picture gets a verdict, that every answered one gets its drawings, and that no other does.
 - The advice: which number would settle a picture, and which parts can't be positive.
 - The printed equations and the working. The working is also checked on every run to reach the answer.
-- That the scale drawing says what the original said, and that a variant has the original's shape.
+- That a drawing is close to scale, and that variants have whole parts and different answers.
 
-The tests use made-up pictures with hidden answers, and test/oracle.py compares the built program with
-a second reader and solver.
+The tests use made-up pictures with hidden answers. test/oracle.py has a second reader and solver,
+which judge the built program's verdicts and compare each of its drawings with the original.
