@@ -47,7 +47,7 @@ fn respond(text: Str, options: Options) -> u8 {
 
   picture = reader.read(text) catch e { return report_error(unreadable, "{e}") }
   verdict = solver.solve(picture)
-  output = report.write(picture, verdict, options.variants, options.seed)
+  output = report.sections(picture, verdict, options.variants, options.seed).join("\n\n") + "\n"
   io.with_stdout(add => add(output)) catch e {
     return report_error(output_lost, "the output is incomplete: {e.text()}")
   }

@@ -10,10 +10,6 @@ import ./solver { Doubt, Solution, Verdict }
 import ./variants
 import ./working
 
-pub fn write(picture: Picture, verdict: Verdict, variant_count: Size, seed: Int) -> Text {
-  sections(picture, verdict, variant_count, seed).join("\n\n") + "\n"
-}
-
 pub fn sections(picture: Picture, verdict: Verdict, variant_count: Size, seed: Int) -> List<Text> {
   claim result.first() == verdict_text(picture, verdict)
 

@@ -6,7 +6,7 @@ import ./solver
 
 fn report_on(text: Str) -> Text {
   drawn = reader.read(text)
-  write(drawn, solver.solve(drawn), 2, 1)
+  sections(drawn, solver.solve(drawn), 2, 1).join("\n\n")
 }
 
 test "widths change nothing in the report" (seed: Int, has_errors: Bool, a: Int, b: Int) {
@@ -63,6 +63,6 @@ test "a mistyped picture is reported on or refused" (typos: List<(u8, Mark)>) {
   for (at, mark) in typos.first_items(4) { typed[Int(at) % typed.size] = mark.text }
   _ = tasks.isolated(limits: tasks.Limits { cpu: :total(5s), memory: 1 << 28 }, () => {
     drawn = reader.read(typed.join("")) catch _ { return 0 }
-    write(drawn, solver.solve(drawn), 2, 1).size
+    sections(drawn, solver.solve(drawn), 2, 1).size
   })
 }
