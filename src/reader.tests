@@ -105,3 +105,20 @@ test "mistakes in a brace are pointed to" {
   expect complaint("[ ? ]\n      } 5") == "line 2, column 7: this total has no } beside a bar"
   expect complaint("[ ? ] : 5") == "line 1, column 7: a total's label goes after a }"
 }
+
+test "a part that looks blank isn't taken for a filled one" {
+  unseen = each("\u{2800}", "\u{3164}", "\u{ad}", " \u{200c}", " \u{fe0f}")
+  expect complaint("[{unseen}|{unseen} ? {unseen}| 10 ] } 30")
+    == "line 1, column 2: there's an invisible character here"
+}
+
+test "an emoji is one fill whether or not the keyboard put a selector after it" {
+  drawn = read("[⭐|⭐\u{fe0f}| ? ]")
+  expect drawn.amounts[0].fill == drawn.amounts[1].fill
+}
+
+test "a comment can't swallow what an editor shows as the next line" {
+  line_break = each("\r", "\u{b}", "\u{c}", "\u{85}", "\u{2028}", "\u{2029}")
+  expect complaint("// Two bars{line_break}A [ 5 ]  }\nB [ ?  ] } 9")
+    == "line 1, column 12: there's an invisible character here"
+}
