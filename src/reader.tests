@@ -1,3 +1,5 @@
+import unicode
+
 fn complaint(text: Str) -> Text {
   _ = read(text) catch e { return "{e}" }
   "no complaint"
@@ -121,4 +123,69 @@ test "a comment can't swallow what an editor shows as the next line" {
   line_break = each("\r", "\u{b}", "\u{c}", "\u{85}", "\u{2028}", "\u{2029}")
   expect complaint("// Two bars{line_break}A [ 5 ]  }\nB [ ?  ] } 9")
     == "line 1, column 12: there's an invisible character here"
+}
+
+// Returns all that a picture says apart from its captions, or none if it's refused.
+fn facts(text: Str) -> Text? {
+  drawn = read(text) catch _ { return none }
+  amounts = drawn.amounts.map(it => {
+    spans = match it.place {
+      :part(across) | :brace(across) => "{across}"
+      :total(bars) => "{bars.map(bar => bar.span)}"
+    }
+
+    "{spans} {it.fill else ""} {it.number.map(number => drawn.notation.label(number)) else ""}"
+  })
+
+  "{amounts} {drawn.question}"
+}
+
+// Unicode's own list, without the places that it only reserves, and two symbols that have no ink.
+fn unseen_chars() -> List<Char> {
+  List.filled_by(0xe1000, code => Char.of(u32(code))).filter_map(c => c).filter(c => {
+    c is '\u{2800}' | '\u{1d159}'
+      or (unicode.is_default_ignorable(c) and unicode.category(c) is not :unassigned)
+  })
+}
+
+test "a character that can't be seen is refused, or changes nothing, wherever it's put" {
+  lines = ["// [ 1 ]", "Zé [#|░|小|🍎|x|  | 5 m ] }", "   [ ? ]<-3 m>            } 9 m"]
+  typed = lines.join("\n")
+  original = facts(typed) else panic("the picture can be read")
+  for unseen in unseen_chars() {
+    for (at, _) in unicode.char_indices(typed) {
+      // One that has a width passes for a space, and one that has none can go anywhere.
+      width = unicode.char_width(unseen)
+      if width > 0 and not typed[at..].starts_with(" ".repeat(width)) { continue }
+      mistyped = "{typed[..at]}{unseen}{typed[at + width..]}"
+      expect (facts(mistyped) else original) == original
+    }
+  }
+}
+
+test "a comment hides no more than its own line" {
+  for code in 0..0x3001 {
+    c = Char.of(u32(code)) else continue
+    ends_line = c.is_space() and c != '\t' and unicode.category(c) is not :space_separator
+    drawn = read("// a{c}A [ 5 ]\nB [ ? ]") catch _ {
+      expect ends_line
+      continue
+    }
+
+    expect drawn.bars.size == if ends_line { 2 } else { 1 }
+  }
+}
+
+test "names and emoji keep the joiners and selectors that they're spelled with" {
+  name = each("عل\u{200c}ی", "ශ්\u{200d}රී", "葛\u{e0100}", "Zoé")
+  expect read("{name} [ ? ]").bars[0].name == name
+
+  fill = each(
+    "❤\u{fe0f}",
+    "#\u{fe0f}\u{20e3}",
+    "👍🏽",
+    "🤷\u{200d}♂\u{fe0f}",
+    "🏴\u{e0067}\u{e0062}\u{e0077}\u{e006c}\u{e0073}\u{e007f}",
+  )
+  expect read("[{fill}{fill}| ? ]").amounts[0].fill == "{fill}"
 }
