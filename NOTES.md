@@ -16,7 +16,7 @@ The spec is a short brief, so these were decided here.
 
 ## Rules that must always hold
 1. Amounts come from labels, matching fills and aligned edges. Drawing a part wider or narrower
-   changes nothing, as long as the same edges line up.
+   changes nothing, as long as the same edges line up. Nor does a character that can't be seen.
 2. A picture with too little information is never given an answer.
 3. An answer is exact, and fits the whole picture with every part and brace more than 0.
 4. A picture that does determine one positive answer is never turned down.
@@ -27,8 +27,10 @@ The spec is a short brief, so these were decided here.
 8. The first line and the exit code are the verdict's, and a variant's heading has its own answer.
 
 ## Other rules that a user would notice
-- A label of 0, a tab, an invisible character, an accent or a vowel sign with no letter to go on, and
-  a second `?` are refused, with a line and a column.
+- A label of 0, a tab, an invisible character, an accent or a vowel sign that begins a line, and a
+  second `?` are refused, with a line and a column. Emoji and names keep the joiners that they're
+  spelled with, and an emoji is the same fill with or without a selector that it doesn't need.
+- A line ends at LF or CR LF. Any other line break is refused, even in the middle of a comment.
 - A name is only a caption. Two bars with the same name needn't be equal.
 - Columns are counted as a terminal shows them, so a Chinese character or an emoji takes two.
 - Numbers are printed as decimals where that's exact, and otherwise as fractions. If any label is a

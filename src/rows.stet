@@ -80,8 +80,7 @@ pub fn read(line: Int, text: Str) -> Row {
 
   var row = Row { line }
 
-  // Any kind of space may come first, or a name could begin with // and be redrawn as a comment.
-  if unicode.trim(text).starts_with("//") { return row }
+  if is_comment(text) { return row }
 
   drawn = cells.split(line, text)
   var at = 0
@@ -115,6 +114,14 @@ pub fn read(line: Int, text: Str) -> Row {
   }
 
   row
+}
+
+// Any kind of space may come first, or a name could begin with // and be redrawn as a comment. A
+// line that an editor would break in two isn't one, and is refused when it's split into cells.
+fn is_comment(text: Str) -> Bool {
+  written = unicode.trim(text)
+  written.starts_with("//")
+    and not written.char_list().any(c => c is '\n'..='\r' | '\u{85}' | '\u{2028}' | '\u{2029}')
 }
 
 const stray_advice = "expected a bar [###|###], a brace \{-- 12 --} or a total } 12. A comment needs its own line, after //"
@@ -221,9 +228,12 @@ fn read_part(line: Int, drawn: [Cell], left: Size, right: Size) -> Piece {
 
 const part_advice = "a part holds a fill, a label or both, as in [####], [ 12 ] and [## ? ##]"
 
-// A few characters, such as half of a flag, join up when they're repeated, and couldn't be redrawn.
 fn can_fill(text: Str) -> Bool {
+  // A few characters, such as half of a flag, join up when they're repeated, and can't be redrawn.
   if unicode.grapheme_count(text.repeat(2)) != 2 { return false }
+
+  // A letter with a joiner on it would look like another fill, and not be equal to it.
+  if cells.has_unseen_mark(text) { return false }
   first = text.char_list()[0]
   first is not '?' | '['
     and unicode.category(first) is not :decimal_number | :letter_number | :other_number
