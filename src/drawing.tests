@@ -51,6 +51,17 @@ test "a part that is far too thin still has room for its label" {
   expect redrawn(["[# 1 #|##| ? ] } {huge}"]).starts_with("[# 1 #|#####|  ")
 }
 
+test "a label that widens some parts doesn't leave an equal amount far thinner" {
+  drawn = redrawn([
+    "Cost [# $1.50 #|#|#|#|#|#|#|#|#|#]<------------- ? ------------>",
+    "Paid [                           $30                           ]",
+  ])
+
+  // Both are $15.
+  (cost, some(change)) = drawn.lines()[0].cut(']') else panic("there's a bar")
+  expect change.size * 3 >= (cost.size - "Cost ".size) * 2
+}
+
 test "the drawing that is read back is the indented one" {
   drawn = reader.read("[ 5 ]\n\n[ ? ]")
   :one_answer(solution) = solver.solve(drawn) else panic("the bars line up")
