@@ -62,6 +62,48 @@ test "a label that widens some parts doesn't leave an equal amount far thinner" 
   expect change.size * 3 >= (cost.size - "Cost ".size) * 2
 }
 
+type PartCount = Int where 1 <= it <= 12
+type PartSize = Int where 1 <= it <= 5000
+
+// Some parts of one size, side by side.
+data Run { count: PartCount, size: PartSize }
+
+// The first part has the label.
+fn Run.typed(self, fill: Str, label: Str) -> Text {
+  "{fill} {label} {fill}" + "|{fill}".repeat(@count - 1)
+}
+
+test "every edge is drawn within a tenth of the width of its true place" (
+  known: List<Run>,
+  asked: Run,
+  is_gap: Bool,
+) {
+  unit = each("", " stickers")
+  var parts = List<Text>(), places: List<Int> = [0]
+  for at, run in known.first_items(4) + [asked] {
+    parts.push(run.typed(["#", "=", "x", "o", "+"][at], "{run.size}{unit}"))
+    for _ in 0..run.count { places.push(places[places.size - 1] + run.size) }
+  }
+
+  // What is asked for is the last run's parts, or else a brace across the gap where they would be.
+  total = places[places.size - 1]
+  _ = parts.pop()
+  var top = "[{(parts + [asked.typed("*", "?".pad_end(12))]).join("|")}]"
+  if is_gap and not parts.is_empty() {
+    top = "[{parts.join("|")}]<----- ? ----->"
+    places.remove_range(places.size - asked.count, places.size - 1)
+  }
+
+  bottom = "[" + "{total}{unit}".pad_end(top.size - 2) + "]"
+  line = redrawn([top, bottom]).lines()[0]
+  columns = List.filled_by(line.size, at => at).filter(at => line[at] is '[' | '|' | ']' | '>')
+  expect columns.size == places.size
+  width = line.size - 1
+  for at, column in columns {
+    expect 10 * (column * total - places[at] * width).abs() <= width * total
+  }
+}
+
 test "the drawing that is read back is the indented one" {
   drawn = reader.read("[ 5 ]\n\n[ ? ]")
   :one_answer(solution) = solver.solve(drawn) else panic("the bars line up")
