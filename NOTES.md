@@ -37,8 +37,10 @@ The spec is a short brief, so these were decided here.
   fraction, they all are.
 - A picture with no single answer gets its equations, but no solution, drawing or variants. A
   contradiction is worked through to the line that is false.
-- A drawing is about 30 to 60 columns across, or more if labels need it. It drops comments. Edges that
-  meet only because of the numbers are drawn a column apart, so as not to give a pupil a new fact.
+- A drawing is about 30 to 60 columns across, or more if labels need it. It grows until every edge is
+  within a tenth of its width of the true place, so a long label on a thin part makes it wide.
+- A drawing drops comments, commas in numbers and a unit on the `?`. Edges that meet only because of
+  the numbers are drawn a column apart, so as not to give a pupil a new fact.
 - Where the picture leaves some sizes open, the scale drawing picks some that fit, and says so.
 - In a variant every part is a whole number, even if the original had decimals. Every label changes,
   even one such as 100% or 180°, and no two variants share an answer with each other or the original.

@@ -7,9 +7,12 @@ import ./linear { Values }
 import ./picture { Edge, Picture, Span }
 import ./solver { distance_terms, shape_system }
 
-// The widths that are tried. Labels can make a drawing wider.
+// The widths that are tried first. Labels can make a drawing wider.
 const narrowest = 30
 const widest = 60
+
+// How far an edge may be from its true place, as a fraction of the drawing's width.
+const tolerance = 0.1
 
 // A part or a brace. `share` is its size as a fraction of the whole picture's width.
 data Stretch { from: Edge, share: F64, min_width: Int, is_part: Bool, fill: Text? }
@@ -20,10 +23,25 @@ data Stop { edges: List<Edge>, position: Integer, share: F64, arrivals: List<Str
 // Returns each edge's column, from 0. `min_widths` has the columns that each amount needs.
 pub fn columns(picture: Picture, values: Values, min_widths: [Int]) -> List<Int> {
   stops = find_stops(picture, values, min_widths)
-  layouts =
-    List.filled_by(widest - narrowest + 1, at => lay_out(stops, picture.edge_count, narrowest + at))
-  layouts[layouts.find_min_by(layout => flaws(stops, layout)) else panic("some widths are tried")]
+
+  // Where labels stretch some parts, the rest have to grow too. Labels and rounding move an edge by
+  // only so many columns whatever the width is, so this ends.
+  var least = narrowest
+  loop {
+    layouts =
+      List.filled_by(widest - narrowest + 1, at => lay_out(stops, picture.edge_count, least + at))
+    best = layouts.min_by(layout => flaws(stops, layout)) else panic("some widths are tried")
+    if is_near_scale(stops, best) { return best }
+    least += least / 4
+  }
 }
+
+fn is_near_scale(stops: [Stop], layout: [Int]) -> Bool {
+  extent = extent_of(layout)
+  stops.all(stop => (F64(layout[stop.edges[0]]) / extent - stop.share).abs() <= tolerance)
+}
+
+fn extent_of(layout: [Int]) -> F64 { F64(layout.max() else panic("a picture has edges")) }
 
 // Returns the stops from left to right.
 fn find_stops(picture: Picture, values: Values, min_widths: [Int]) -> List<Stop> {
@@ -102,7 +120,7 @@ fn rounded(share: F64, width: Int) -> Int {
 // Returns how many parts differ in width from others with their fill, and then how far from scale
 // the layout is.
 fn flaws(stops: [Stop], layout: [Int]) -> (Int, F64) {
-  extent = F64(layout.max() else panic("a picture has edges"))
+  extent = extent_of(layout)
   var fill_widths = Map<Text, Int>(), uneven = 0, error = 0.0
   for stop in stops {
     for stretch in stop.arrivals {
