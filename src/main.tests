@@ -72,6 +72,13 @@ test "the equations say where each one comes from" with scenarios {
   })
 }
 
+test "two bars aren't confused because only one name has a colon" with scenarios {
+  with_tool(() => {
+    report = run_command("", input: "Ann: [ 5 ]   }\nAnn  [  ?  ] } 9").stdout
+    expect report.contains("Let a be Ann (line 2).")
+  })
+}
+
 test "each printed variant can be given back to the command" with scenarios {
   with_tool(() => {
     input = "Ann [###|###|###] }\nBen [  ?  | $12 ] } $120"
