@@ -2,11 +2,13 @@
 import ./picture { Amount, Bar, Picture }
 
 pub fn bar_name(picture: Picture, bar: Bar) -> Text {
-  name = bar.name.trim_suffix(":").trim()
+  name = caption(bar)
   if name.is_empty() { return "the bar on line {bar.line}" }
-  is_shared = picture.bars.count(other => other.name == bar.name) > 1
+  is_shared = picture.bars.count(other => caption(other) == name) > 1
   if is_shared { "{name} (line {bar.line})" } else { "{name}" }
 }
+
+fn caption(bar: Bar) -> Str { bar.name.trim_suffix(":").trim() }
 
 pub fn amount_name(picture: Picture, index: Size) -> Text {
   amount = picture.amounts[index]
