@@ -35,6 +35,14 @@ pub proof fn widths_change_nothing(before: [Row], after: [Row], moves: Map<Int, 
 }
 
 fn read_rows(text: Str) -> List<Row> {
+  // Every line is read, and gives its own row.
+  claim if succeeds {
+    typed = text.trim_prefix("\u{feff}").lines()
+    result.size == typed.size and every index, line in typed {
+      rows.read(index + 1, line) returns row and identical(result[index], row)
+    }
+  }
+
   var lines = List<Row>()
   for index, line in text.trim_prefix("\u{feff}").lines() { lines.push(rows.read(index + 1, line)) }
   lines
