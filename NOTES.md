@@ -12,7 +12,15 @@ The spec is a short brief, so these were decided here.
   To say that one bar is longer, draw the extra part, or a brace across the gap.
 - **May a drawing line up edges that the original didn't?** Only where fills, or a label that is used
   twice, put them in one place whatever the numbers are. Two parts of 7 that start together are drawn
-  ending together, but 3 and 4 under a 7 are kept a column apart from it.
+  ending together, but 3 and 4 under a 7 are kept a column apart from it. That adds no fact, but it can
+  save a pupil the working: `[ ? |##] } 20` above `[ 12 |##] } 20` is drawn with the `?` just over the
+  12. The alternative is to keep apart every pair of edges that was typed apart.
+- **Should 100% or 180° stay as it is in a variant?** It changes like any label, so `[ 25% | ? ] } 100%`
+  gets a variant with a total of 131%, which may make no sense in the story. The alternative is a way
+  to mark a label as fixed.
+- **Which matters more, scale or fitting the page?** Scale, so there's no limit on width. Ten parts
+  labeled $1.50 beside a $15 brace take about 170 columns. The alternative is to stop at a page's
+  width, and say that the drawing isn't to scale.
 
 ## Rules that must always hold
 1. Amounts come from labels, matching fills and aligned edges. Drawing a part wider or narrower
@@ -43,7 +51,7 @@ The spec is a short brief, so these were decided here.
   the numbers are drawn a column apart, so as not to give a pupil a new fact.
 - Where the picture leaves some sizes open, the scale drawing picks some that fit, and says so.
 - In a variant every part is a whole number, even if the original had decimals. Every label changes,
-  even one such as 100% or 180°, and no two variants share an answer with each other or the original.
+  and no two variants share an answer with each other or the original.
 - In a variant, labels that are equal stay equal and those that differ stay different. Round hundreds
   or thousands tend to stay round. A picture with many labels that are close together gets larger
   numbers, to keep them apart.

@@ -55,7 +55,8 @@ A picture that leaves the answer open is told so, with two answers that fit and 
 
 `--variants N` sets how many variants there are (3 by default), and `--seed N` chooses others. The
 exit code is 0 for one answer, 1 for no single positive answer, 2 for a picture or an option that
-can't be read, and 3 if output was lost.
+can't be read, and 3 if the report couldn't be written. A pipe that closes early, as with `| head`,
+ends it with 141.
 
 ## Drawing a picture
 
@@ -103,7 +104,7 @@ cover runs that finish.
   that were found to fit, and each variant's heading gives that variant's answer. The drawings that are
   printed are the ones that were checked.
 - The exit code is 0 or 1 as the verdict has one answer or not, and 3 if the report couldn't be
-  written. A picture that can't be read gets 2, and no report.
+  written, unless a closed pipe ends the run. A picture that can't be read gets 2, and no report.
 
 **Checked on every run,** where a failure would stop the program before it prints anything. It's
 proved that these checks can't be skipped, and that they're enough.
@@ -119,13 +120,16 @@ proved that these checks can't be skipped, and that they're enough.
 - Each answer above, and each label in a drawing, reads back as the same number and unit.
 
 **Only tested**
-- Splitting a line: which column each character is in, where its bars, braces and totals are, and
-  which fill a part has. So it's only tested that widths change nothing in this first step.
-- Which number a label's characters stand for, which bars a total counts, and which amount has the
-  `?`. The checks above read back with this same reader, so they would share its mistakes.
+- Splitting a line: whether it's a comment, which column each character is in, where its bars, braces
+  and totals are, and which fill a part has. So it's only tested that widths, and characters that
+  can't be seen, change nothing in this first step.
+- Which number a label's characters stand for, that mixed units are refused, that no total is left
+  out, which bars a total counts, and which amount has the `?`. The checks above read back with this
+  same reader, so they would share its mistakes.
 - That every picture gets a verdict, that every answered one gets its drawings, and that no other does.
 - The advice: which number would settle a picture, and which parts can't be positive.
-- The printed equations and the working. The working is also checked on every run to reach the answer.
+- The printed equations and the working, and the names that they give to bars and parts. The working
+  is also checked on every run to reach the answer.
 - That a drawing is close to scale, and that variants have whole parts and different answers.
 
 The tests use made-up pictures with hidden answers. test/oracle.py has a second reader and solver,
