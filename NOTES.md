@@ -1,26 +1,13 @@
 # Notes
 
 ## Open questions
-The spec is a short brief, so these were decided here.
+The ticket on stories and held labels left these open, so they were decided here.
 
-- **How is a picture typed?** The spec gives no notation. README.md has the one that was chosen.
-- **Must the picture's own answer be whole?** The spec asks that only of variants. A picture whose
-  answer is 3.5 or 10/3 is answered, with a remark that it isn't whole.
-- **Must every part be determined?** Only the `?` has to be. A difference can be known when the
-  part that two bars share is not. But there must be some way for every part to be positive.
-- **Does an edge that is further right mean more?** No, since that would be counting characters.
-  To say that one bar is longer, draw the extra part, or a brace across the gap.
-- **May a drawing line up edges that the original didn't?** Only where fills, or a label that is used
-  twice, put them in one place whatever the numbers are. Two parts of 7 that start together are drawn
-  ending together, but 3 and 4 under a 7 are kept a column apart from it. That adds no fact, but it can
-  save a pupil the working: `[ ? |##] } 20` above `[ 12 |##] } 20` is drawn with the `?` just over the
-  12. The alternative is to keep apart every pair of edges that was typed apart.
-- **Should 100% or 180° stay as it is in a variant?** It changes like any label, so `[ 25% | ? ] } 100%`
-  gets a variant with a total of 131%, which may make no sense in the story. The alternative is a way
-  to mark a label as fixed.
-- **Which matters more, scale or fitting the page?** Scale, so there's no limit on width. Ten parts
-  labeled $1.50 beside a $15 brace take about 170 columns. The alternative is to stop at a page's
-  width, and say that the drawing isn't to scale.
+- **Is `12,30` in a story two numbers?** No. The ticket makes it one run of digits, which equals no
+  label, so it's printed as typed even if 12 and 30 are labels. `12, 30` is two, and is refused. The
+  alternative is to look at each group of a run that isn't a number.
+- **May a story's braces have spaces in them?** No, `{ 12 }` is refused, as holding more than a number.
+- **What does a `>` with no words print?** An empty line, with no indent, as a gap in a drawing does.
 
 ## Rules that must always hold
 1. Amounts come from labels, matching fills and aligned edges. Drawing a part wider or narrower
@@ -28,31 +15,54 @@ The spec is a short brief, so these were decided here.
 2. A picture with too little information is never given an answer.
 3. An answer is exact, and fits the whole picture with every part and brace more than 0.
 4. A picture that does determine one positive answer is never turned down.
-5. Every variant is the original problem with new numbers. It has one positive whole-number answer,
-   which satisfies all of its braces exactly.
+5. Every variant is the original problem with new numbers, except that a held number never changes.
+   It has one positive whole-number answer, which satisfies all of its braces exactly.
 6. A redrawn picture says what the original said: no more, and no less.
 7. Every line of a worked solution is true, and it ends at the answer.
-8. The first line and the exit code are the verdict's, and a variant's heading has its own answer.
+8. The report's first line and the exit code are the verdict's, and a variant's heading in the report
+   or the key has its own answer. The paper has no verdict, answer or working.
+9. For one picture, count and seed, question k is one problem everywhere: its story has its drawing's
+   numbers, the key solves that drawing, and it's the report's variant k.
+10. Neither the story nor holding changes a picture's verdict or answer.
+11. Holding doesn't leave fewer variants than there could be, where one or two numbers change, the
+    labels fix every part, and everything lies within a held total of 360 or less.
 
 ## Other rules that a user would notice
+- A picture whose answer is 3.5 or 10/3 is answered, with a remark that it isn't whole.
+- Only the `?` has to be determined. A difference can be known when the part that two bars share is
+  not. But there must be some way for every part to be positive.
+- An edge that is further right doesn't mean more. To say that one bar is longer, draw the extra
+  part, or a brace across the gap.
 - A label of 0, a tab, an invisible character, an accent or a vowel sign that begins a line, and a
   second `?` are refused, with a line and a column. Emoji and names keep the joiners that they're
   spelled with, and an emoji is the same fill with or without a selector that it doesn't need.
-- A line ends at LF or CR LF. Any other line break is refused, even in the middle of a comment.
+- A line ends at LF or CR LF. Any other line break is refused, even in the middle of a comment or a
+  story. Those may hold any other character.
+- A line of the story has a line number and breaks a column of `}`, as a comment does. A mistake in it
+  is refused even if no variant would be printed, but a mistake in the picture is reported first.
+- Only 0 to 9 are digits in a story, and only one `,` `.` or `/` joins two of them, so `12...30` is two
+  numbers.
+- A label is whole, and so can be held, by its value: `$50.00!` can be. `12 !` and `12! kg` are refused.
 - A name is only a caption. Two bars with the same name needn't be equal.
-- Columns are counted as a terminal shows them, so a Chinese character or an emoji takes two.
+- Columns are counted as a terminal shows them, so a Chinese character or an emoji takes two. A tab in
+  a story counts as one.
 - Numbers are printed as decimals where that's exact, and otherwise as fractions. If any label is a
   fraction, they all are.
 - A picture with no single answer gets its equations, but no solution, drawing or variants. A
   contradiction is worked through to the line that is false.
-- A drawing is about 30 to 60 columns across, or more if labels need it. It grows until every edge is
-  within a tenth of its width of the true place, so a long label on a thin part makes it wide.
-- A drawing drops comments, commas in numbers and a unit on the `?`. Edges that meet only because of
-  the numbers are drawn a column apart, so as not to give a pupil a new fact.
+- A drawing is about 30 to 60 columns across, or more if labels need it. It grows without limit until
+  every edge is within a tenth of its width of the true place, so a long label on a thin part makes it
+  wide.
+- A drawing drops comments, commas in numbers and a unit on the `?`.
+- A drawing lines up edges that the original didn't only where fills, or a label that is used twice,
+  put them in one place whatever the numbers are. Edges that meet only because of the numbers, even
+  held ones, are drawn a column apart, so as not to give a pupil a new fact.
 - Where the picture leaves some sizes open, the scale drawing picks some that fit, and says so.
-- In a variant every part is a whole number, even if the original had decimals. Every label changes,
-  and no two variants share an answer with each other or the original.
+- In a variant every part is a whole number, even if the original had decimals. Every label that isn't
+  held changes, and no two variants share an answer with each other or the original.
 - In a variant, labels that are equal stay equal and those that differ stay different. Round hundreds
-  or thousands tend to stay round. A picture with many labels that are close together gets larger
-  numbers, to keep them apart.
+  or thousands tend to stay round. With nothing held, a picture with many labels that are close
+  together gets larger numbers, to keep them apart.
+- With a label held, numbers within about 30% of the original's are tried first, and then ever further
+  ones.
 - The same picture and seed always give the same variants.
