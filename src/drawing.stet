@@ -25,13 +25,15 @@ data Line { text: Text = "", bar_line: Int? = none }
 pub fn draw(picture: Picture, values: Values) -> Drawing {
   claim result.shows(picture)
 
-  text = draw_lines(picture, values)
-    .map(line => if line.is_empty() { "" } else { "  {line}" })
-    .join("\n")
+  text = indented(draw_lines(picture, values))
   read = reader.read(text) catch _ { panic("a drawing can't be read back") }
   pairing =
     likeness.compare(picture, read) else panic("a drawing doesn't say what its picture said")
   Drawing { text, picture: read, pairing }
+}
+
+pub fn indented(lines: [Text]) -> Text {
+  lines.map(line => if line.is_empty() { "" } else { "  {line}" }).join("\n")
 }
 
 fn draw_lines(picture: Picture, values: Values) -> List<Text> {

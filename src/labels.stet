@@ -29,7 +29,7 @@ fn is_unit_letter(c: Char) -> Bool {
   unicode.is_letter(c) or is_currency_sign(c) or c is '%' | '°'
 }
 
-fn read_number(text: Str) -> Fraction? {
+pub fn read_number(text: Str) -> Fraction? {
   if text.cut('/') is (above, some(below)) {
     denominator = try read_whole(below)
     if denominator.is_zero() { return none }

@@ -7,6 +7,8 @@ import system
 import ./reader
 import ./report
 import ./solver
+import ./story
+import ./variants
 
 // Solves a bar model, and says whether it determines one positive answer. A picture looks like
 // this:
@@ -32,9 +34,10 @@ fn report_error(exit_code: u8, message: Str) -> u8 {
 // Prints the report on a picture, and returns the exit code.
 fn respond(text: Str, options: Options) -> u8 {
   // Unless output is lost, it's the report on the picture's verdict, and the exit code agrees.
-  claim if reader.read(text) returns picture {
+  claim if reader.read(text) returns picture and story.read(text, picture) returns wording {
     verdict = solver.solve(picture)
-    sections = report.sections(picture, verdict, options.variants, options.seed)
+    made = variants.for_verdict(picture, verdict, options.variants, options.seed)
+    sections = report.sections(picture, wording, verdict, made)
     if io.with_stdout failed _ {
       result == 3
     } else {
@@ -46,8 +49,10 @@ fn respond(text: Str, options: Options) -> u8 {
   }
 
   picture = reader.read(text) catch e { return report_error(unreadable, "{e}") }
+  wording = story.read(text, picture) catch e { return report_error(unreadable, "{e}") }
   verdict = solver.solve(picture)
-  output = report.sections(picture, verdict, options.variants, options.seed).join("\n\n") + "\n"
+  made = variants.for_verdict(picture, verdict, options.variants, options.seed)
+  output = report.sections(picture, wording, verdict, made).join("\n\n") + "\n"
   io.with_stdout(add => add(output)) catch e {
     return report_error(output_lost, "the output is incomplete: {e.text()}")
   }

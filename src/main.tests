@@ -7,6 +7,8 @@ fn with_tool(scene: fn()) {
 
 fn first_line(input: Str) -> Text { "{run_command("", input: input).stdout.lines()[0]}" }
 
+fn printed(text: Str) -> CommandResult { CommandResult { exit_code: 0, stdout: "{text}\n" } }
+
 // Returns the first paragraph of the report on a picture that has no single answer.
 fn refusal(input: Str) -> List<Text> {
   result = run_command("", input: input)
@@ -122,5 +124,52 @@ test "a reader that goes away ends the tool with 141" with scenarios {
     process = start_command("in")
     process.close_output()
     expect process.wait_for_exit(1m) == 141
+  })
+}
+
+test "each variant retells the story above its drawing" with scenarios {
+  with_tool(() => {
+    input = [
+      `> Ann has 3 times as many stickers as Ben. They have {128} in all.`,
+      `// from last year's paper`,
+      `> How many more does Ann have?`,
+      `Ann [####|##|#######]  }`,
+      `Ben [####]<--- ? --->  } 128`,
+    ].join("\n")
+
+    expect run_command("--variants 1", input: input) == printed("""
+      One answer: ? = 64
+
+      Equations
+        Let a be each # part.
+        (1)  3a + a = 128   the total of Ann and Ben
+        ? = 2a
+
+      Worked solution
+        From (1):
+          4a = 128
+          a = 32
+        So ? = 2a = 2 × 32 = 64.
+
+      Closer to scale
+        Ann [#########|#########|#########]  }
+        Ben [#########]<------- ? -------->  } 128
+
+      Variant 1 (? = 82)
+        Ann has 3 times as many stickers as Ben. They have 164 in all.
+        How many more does Ann have?
+
+        Ann [#########|#########|#########]  }
+        Ben [#########]<------- ? -------->  } 164
+      """)
+  })
+}
+
+test "a story that would go stale is refused" with scenarios {
+  with_tool(() => {
+    input = "> Of 30 pupils, \{12} walk. How many don't?\n[ 12 | ? ] } 30\n"
+    advice = "30 is a label, which a variant changes, so write \{30} or spell it out"
+    expect run_command(each("", "--variants 0"), input: input)
+      == CommandResult { exit_code: 2, stderr: "barmodel: line 1, column 6: {advice}\n" }
   })
 }

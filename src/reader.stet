@@ -44,9 +44,11 @@ fn read_rows(text: Str) -> List<Row> {
   }
 
   var lines = List<Row>()
-  for index, line in text.trim_prefix("\u{feff}").lines() { lines.push(rows.read(index + 1, line)) }
+  for index, line in lines_of(text) { lines.push(rows.read(index + 1, line)) }
   lines
 }
+
+pub fn lines_of(text: Str) -> List<Str> { text.trim_prefix("\u{feff}").lines() }
 
 fn from_rows(lines: [Row]) -> Picture {
   assemble(alignment.without_widths(lines)) catch e {

@@ -7,15 +7,16 @@ import ./meaning { value_of }
 import ./names { amount_name }
 import ./picture { Picture }
 import ./solver { Doubt, Solution, Verdict }
-import ./variants
+import ./story { Story }
+import ./variants { Variant }
 import ./working
 
-pub fn sections(picture: Picture, verdict: Verdict, variant_count: Size, seed: Int) -> List<Text> {
+pub fn sections(picture: Picture, story: Story, verdict: Verdict, made: [Variant]) -> List<Text> {
   claim result.first() == verdict_text(picture, verdict)
 
   // With an answer, the report ends with the scale drawing and then the variants.
   claim if verdict is :one_answer(solution) {
-    ending = variant_sections(picture, solution, variant_count, seed)
+    ending = variant_sections(picture, story, made)
     first = result.size - ending.size
     first >= 2
       and result[first - 1] == scale_section(picture, solution)
@@ -33,7 +34,7 @@ pub fn sections(picture: Picture, verdict: Verdict, variant_count: Size, seed: I
 
   if verdict is :one_answer(solution) {
     texts.push(scale_section(picture, solution))
-    texts.append(variant_sections(picture, solution, variant_count, seed))
+    texts.append(variant_sections(picture, story, made))
   }
 
   texts
@@ -149,19 +150,25 @@ fn scale_section(picture: Picture, solution: Solution) -> Text {
 const open_sizes_remark =
   "The picture leaves some sizes open, so this is one way that they could be."
 
-fn variant_sections(picture: Picture, solution: Solution, count: Size, seed: Int) -> List<Text> {
-  // Each variant's drawing comes under its own answer.
-  claim result.size == count
-  claim every at, variant in variants.make(picture, solution, count, seed) {
+fn variant_sections(picture: Picture, story: Story, made: [Variant]) -> List<Text> {
+  // Each variant comes under its own answer.
+  claim result.size == made.size
+  claim every at, variant in made {
     answer = picture.notation.label(variant.solution.answer)
-    result[at] == "Variant {at + 1} (? = {answer})\n{variant.drawing.text}"
+    result[at] == "Variant {at + 1} (? = {answer})\n{problem_text(picture, story, variant)}"
   }
 
   var texts = List<Text>()
-  for index, variant in variants.make(picture, solution, count, seed) {
+  for index, variant in made {
     heading = "Variant {index + 1} (? = {picture.notation.label(variant.solution.answer)})"
-    texts.push("{heading}\n{variant.drawing.text}")
+    texts.push("{heading}\n{problem_text(picture, story, variant)}")
   }
 
   texts
+}
+
+// What a pupil is given: any story, with the variant's numbers, and then its drawing.
+fn problem_text(picture: Picture, story: Story, variant: Variant) -> Text {
+  if story.lines.is_empty() { return variant.drawing.text }
+  "{drawing.indented(story.retold(picture, variant))}\n\n{variant.drawing.text}"
 }

@@ -6,7 +6,9 @@ import ./solver
 
 fn report_on(text: Str) -> Text {
   drawn = reader.read(text)
-  sections(drawn, solver.solve(drawn), 2, 1).join("\n\n")
+  verdict = solver.solve(drawn)
+  made = variants.for_verdict(drawn, verdict, 2, 1)
+  sections(drawn, story.read(text, drawn), verdict, made).join("\n\n")
 }
 
 test "widths change nothing in the report" (seed: Int, has_errors: Bool, a: Int, b: Int) {
@@ -62,7 +64,6 @@ test "a mistyped picture is reported on or refused" (typos: List<(u8, Mark)>) {
   var typed = lines.join("\n").char_list().map(c => "{c}")
   for (at, mark) in typos.first_items(4) { typed[Int(at) % typed.size] = mark.text }
   _ = tasks.isolated(limits: tasks.Limits { cpu: :total(5s), memory: 1 << 28 }, () => {
-    drawn = reader.read(typed.join("")) catch _ { return 0 }
-    sections(drawn, solver.solve(drawn), 2, 1).size
+    report_on(typed.join("")) catch _ { "" }
   })
 }

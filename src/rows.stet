@@ -80,7 +80,7 @@ pub fn read(line: Int, text: Str) -> Row {
 
   var row = Row { line }
 
-  if is_comment(text) { return row }
+  if is_comment(text) or is_story(text) { return row }
 
   drawn = cells.split(line, text)
   var at = 0
@@ -116,12 +116,21 @@ pub fn read(line: Int, text: Str) -> Row {
   row
 }
 
-// Any kind of space may come first, or a name could begin with // and be redrawn as a comment. A
-// line that an editor would break in two isn't one, and is refused when it's split into cells.
+// Any kind of space may come first, or a name could begin with // and be redrawn as a comment.
 fn is_comment(text: Str) -> Bool {
   written = unicode.trim(text)
-  written.starts_with("//")
-    and not written.char_list().any(c => c is '\n'..='\r' | '\u{85}' | '\u{2028}' | '\u{2029}')
+  written.starts_with("//") and is_one_line(written)
+}
+
+pub fn is_story(text: Str) -> Bool {
+  written = unicode.trim(text)
+  unicode.first_graphemes(written, 1) == ">" and is_one_line(written)
+}
+
+// A line that an editor would break in two isn't skipped, and is refused when it's split into
+// cells.
+fn is_one_line(text: Str) -> Bool {
+  not text.char_list().any(c => c is '\n'..='\r' | '\u{85}' | '\u{2028}' | '\u{2029}')
 }
 
 const stray_advice = "expected a bar [###|###], a brace \{-- 12 --} or a total } 12. A comment needs its own line, after //"

@@ -8,7 +8,7 @@ import ./likeness { adds_no_alignment }
 import ./linear { System, Values }
 import ./meaning { fits_shape, value_of }
 import ./picture { Amount, Picture }
-import ./solver { Solution, is_only_answer, shape_system, solve }
+import ./solver { Solution, Verdict, is_only_answer, shape_system, solve }
 
 // `renumbered` is the original with its new labels, from which `drawing` was made.
 pub type Variant {
@@ -22,6 +22,12 @@ pub type Variant {
 
 pub spec fn Variant.is_variant_of(self, original: Picture) -> Bool {
   has_new_numbers(original, @renumbered)
+}
+
+// Returns what has taken the place of one of the original's labels.
+pub fn Variant.number_for(self, original: Picture, label: Fraction) -> Fraction {
+  at = original.amounts.find_where(amount => amount.number == label) else panic("it's a label")
+  @renumbered.amounts[at].number else panic("a variant keeps every label")
 }
 
 // Only the numbers differ. Each one does, and two are equal just where they were equal before.
@@ -93,6 +99,11 @@ type Maker {
   multiple: Int = 0,
   used_answers: Set<Text>,
   rng: random.Rng,
+}
+
+// A picture with no single positive answer has none.
+pub fn for_verdict(picture: Picture, verdict: Verdict, count: Size, seed: Int) -> List<Variant> {
+  if verdict is :one_answer(solution) { make(picture, solution, count, seed) } else { [] }
 }
 
 // The same seed gives the same variants.

@@ -1,0 +1,105 @@
+// The problem's wording, which each variant retells with its own numbers. It's no part of a
+// Picture, so nothing that solves or draws one can see it.
+import unicode
+import ./cells { Mistake }
+import ./fraction { Fraction }
+import ./labels
+import ./picture { Picture }
+import ./reader
+import ./rows
+import ./variants { Variant }
+
+// A `number` was typed in braces, and stands for the labels of that value.
+pub type Phrase = words(Text) | number(Fraction)
+
+pub data Story { lines: List<List<Phrase>> = [] }
+
+// `picture` was read from the same text.
+pub fn read(text: Str, picture: Picture) -> Story {
+  var story = Story {}
+  for index, line in reader.lines_of(text) {
+    if rows.is_story(line) { story.lines.push(read_line(index + 1, line, picture)) }
+  }
+
+  story
+}
+
+fn read_line(line: Int, text: Str, picture: Picture) -> List<Phrase> {
+  (_, some(after_mark)) = text.cut('>') else panic("a line of the story has a >")
+  (_, wording) = unicode.split_prefix_where(after_mark, c => c.is_space())
+  var phrases = List<Phrase>(), at = text.size - wording.size
+  end = at + unicode.trim(wording).size
+  while at < end {
+    (phrase, size) = read_phrase(text[at..end], picture) catch e {
+      fail Mistake { ..e, at: (line, column_after(text[..at])) }
+    }
+
+    phrases.push(phrase)
+    at += size
+  }
+
+  phrases
+}
+
+// Unlike a bar's line, the story's may have a tab, which has no width of its own.
+fn column_after(text: Str) -> Int { unicode.display_width(text.replace("\t", " ")) + 1 }
+
+const digits = ascii_set("0123456789")
+const digits_and_braces = ascii_set("0123456789\{}")
+const separators = ascii_set(",./")
+
+// Returns what `text` begins with, and how many bytes that takes up.
+fn read_phrase(text: Str, picture: Picture) -> (Phrase, Int) {
+  match text[0] {
+    '}' => fail refusal("this } has no \{")
+    '{' => {
+      close = text.find('}') else fail refusal("this \{ has no }")
+      number = label_for(text[1..close], picture) else fail refusal(brace_advice)
+      (:number(number), close + 1)
+    }
+    '0'..='9' => {
+      run = text[..run_size(text)]
+      if label_for(run, picture) is not none {
+        fail refusal("{run} is a label, which a variant changes, so write \{{run}} or spell it out")
+      }
+
+      (:words(run), run.size)
+    }
+    else => {
+      size = text.find_in(digits_and_braces) else text.size
+      (:words(text[..size]), size)
+    }
+  }
+}
+
+const brace_advice = "braces in the story hold only a label's number, with any unit outside them"
+
+fn refusal(message: Str) -> Mistake { Mistake { at: none, message } }
+
+// Measures the digits at the start, with any separators that are between two of them.
+fn run_size(text: Str) -> Int {
+  var end = text.skip(0, digits)
+  while end + 1 < text.size and separators.has(text[end]) and digits.has(text[end + 1]) {
+    end = text.skip(end + 1, digits)
+  }
+
+  end
+}
+
+// Returns the number that is written, if some label has it.
+fn label_for(written: Str, picture: Picture) -> Fraction? {
+  number = try labels.read_number(written)
+  if picture.amounts.any(amount => amount.number == number) { number } else { none }
+}
+
+// Returns the lines with the numbers of a variant of `original`.
+pub fn Story.retold(self, original: Picture, variant: Variant) -> List<Text> {
+  @lines.map(line => line.map(phrase => phrase.retold(original, variant)).join(""))
+}
+
+fn Phrase.retold(self, original: Picture, variant: Variant) -> Text {
+  match self {
+    :words(typed) => typed
+    :number(number) => original.notation.number(variant.number_for(original, number))
+  }
+}
