@@ -1,4 +1,4 @@
-// Reads and writes the labels of a picture, such as "?", "12", "$2.50" and "3/4 kg".
+// Reads and writes the labels of a picture, such as "?", "12", "$2.50", "3/4 kg" and "100%!".
 import big { Integer }
 import system
 import unicode
@@ -8,12 +8,19 @@ import ./fraction { Fraction }
 pub data Unit { currency: Text = "", word: Text = "" }
 
 // `number` is none for a question mark.
-pub data Label { number: Fraction?, unit: Unit, is_ratio: Bool = false }
+pub data Label { number: Fraction?, unit: Unit, is_ratio: Bool = false, is_held: Bool = false }
 
 // How one picture writes its numbers.
 pub data Notation { unit: Unit = Unit {}, uses_ratios: Bool = false }
 
 pub fn read(text: Str) -> Label? {
+  unmarked = text.strip_suffix("!") else return read_unmarked(text)
+  if unmarked.ends_with(" ") { return none }
+  label = try read_unmarked(unmarked)
+  Label { ..label, is_held: true }
+}
+
+fn read_unmarked(text: Str) -> Label? {
   (currency, after_currency) = unicode.split_prefix_where(text, is_currency_sign)
   (middle, word) = unicode.split_suffix_where(after_currency, is_unit_letter)
   unit = Unit { currency, word }

@@ -34,3 +34,10 @@ test "any positive number reads back" (above: u32, below: u16, uses_ratios: Bool
   notation = Notation { unit: Unit { currency: "$" }, uses_ratios }
   expect read(notation.label(number))?.number == number
 }
+
+test "a ! holds a label only if it comes straight after it" {
+  text = each("12", "$1,200", "100%", "12 kg")
+  label = read(text) else panic("it's a label")
+  expect not label.is_held and read("{text}!") == Label { ..label, is_held: true }
+  expect read(each("!", "12 !", "12 kg !", "12! kg", "12!!", "!12", "1!2")) is none
+}

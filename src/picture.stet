@@ -26,7 +26,11 @@ pub data Picture {
   question: Size,  // the index of the amount that has the question mark
   edge_count: Size,
   notation: Notation,
+  held: List<Fraction>,  // the numbers that were marked with !
 }
+
+// A label keeps its number in every variant if it, or any that is equal to it, was marked.
+pub fn Picture.holds(self, number: Fraction) -> Bool { @held.has(number) }
 
 pub fn Picture.bar_on(self, line: Int) -> Bar? { try @bars.first_where(bar => bar.line == line) }
 

@@ -105,6 +105,7 @@ fn assemble(lines: [Row]) -> Picture {
     question: find_question(found),
     edge_count: edges.size,
     notation: find_notation(found),
+    held: found.filter_map(it => it.held_number()),
   }
 }
 
@@ -155,6 +156,11 @@ spec fn Found.is_piece(self, piece: Piece, edges: Map<Int, Edge>) -> Bool {
     :part(span) | :brace(span) => is_piece(piece, span, @fill, @label?.number, edges)
     :total(_) => false
   }
+}
+
+fn Found.held_number(self) -> Fraction? {
+  label = try @label
+  if label.is_held { label.number } else { none }
 }
 
 fn Found.mistake(self, message: Str) -> Mistake { Mistake { at: (@line, @column), message } }

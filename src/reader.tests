@@ -189,3 +189,18 @@ test "names and emoji keep the joiners and selectors that they're spelled with" 
   )
   expect read("[{fill}{fill}| ? ]").amounts[0].fill == "{fill}"
 }
+
+test "any label can be held" {
+  drawn = read(["[## 1! ##|2!| 3 |! 4! !| ? ] } 6.00!", "<-- 5! -->"].join("\n"))
+  expect drawn.held == [1, 2, 4, 5, 6].map(number => Fraction.from_int(number))
+}
+
+test "a ! on both sides of a label is still a fill" {
+  drawn = read("[{each("!25!", "!!25!!!", "! 25 !")}|!?!]")
+  expect drawn.held == [] and drawn.amounts.all(it => it.fill == "!")
+}
+
+test "only a whole number can be held" {
+  label = each("2.5!", "?!", "3/4!", "? kg!")
+  expect complaint("[ 1 | {label} ]") == "line 1, column 7: only a whole number can be held by !"
+}

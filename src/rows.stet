@@ -259,5 +259,9 @@ fn read_label(line: Int, written: [Cell], advice: Str) -> Label {
     fail mistake(line, start, "an amount has to be more than 0")
   }
 
+  if label.is_held and not (label.number is some(held) and held.is_whole()) {
+    fail mistake(line, start, "only a whole number can be held by !")
+  }
+
   label
 }
