@@ -310,6 +310,34 @@ fn Row.exchange(self, values: Values) -> (Unknown, Unknown)? {
   (@subject, larger.unknown)
 }
 
+// Makes `amount` free, in place of the largest free amount that it depends on. It mustn't be fixed.
+pub fn System.free(edit self, amount: Size, values: Values) {
+  if @is_free(amount) { return }
+
+  var others = @formula(amount).terms.filter_map(term => {
+    if term.unknown is :amount(index) { index } else { none }
+  })
+
+  others.sort_with((a, b) => values.amounts[a].compare(values.amounts[b]) > 0)
+  @change_subject(:amount(amount), :amount(others[0]))
+}
+
+pub fn System.is_free(self, amount: Size) -> Bool {
+  @rows.all(row => row.subject != :amount(amount))
+}
+
+// An amount as the total of some free unknowns' terms, over a positive `divisor`.
+pub data Formula { terms: List<Term>, divisor: Integer }
+
+pub fn Formula.times_of(self, unknown: Unknown) -> Integer? { times_of(@terms, unknown) }
+
+pub fn System.formula(self, amount: Size) -> Formula {
+  row = @rows.first_where(row => row.subject == :amount(amount))
+    else return Formula { terms: [term(1, :amount(amount))], divisor: Integer.from_int(1) }
+  others = row.terms.filter(term => term.unknown != row.subject)
+  Formula { terms: multiplied(others, Integer.from_int(-1)), divisor: row.subject_times() }
+}
+
 // If each free unknown is a multiple of its step, then every subject is a whole number.
 pub fn System.step_of(self, free: Unknown) -> Integer {
   var step = Integer.from_int(1)

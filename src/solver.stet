@@ -93,6 +93,19 @@ pub fn shape_system(picture: Picture) -> System {
   system
 }
 
+// Returns the equations that every variant satisfies. No drawing uses them, since edges that meet
+// only because of held numbers are kept apart like any others.
+pub fn held_system(picture: Picture) -> System {
+  var system = shape_system(picture)
+  for i, amount in picture.amounts {
+    if amount.number is some(number) and picture.holds(number) {
+      system.add(label_terms(i, number))
+    }
+  }
+
+  system
+}
+
 fn unlabeled_system(picture: Picture) -> System {
   claim every values: Values {
     if edges_agree(picture, values) and fills_agree(picture, values) { result.holds(values) }
