@@ -57,7 +57,12 @@ fn respond(text: Str, options: Options) -> u8 {
     return report_error(output_lost, "the output is incomplete: {e.text()}")
   }
 
-  if verdict is :one_answer(_) { 0 } else { no_single_answer }
+  if verdict is not :one_answer(_) { return no_single_answer }
+  if made.size < options.variants {
+    Log.line("barmodel: only {made.size} of {options.variants} variants could be made")
+  }
+
+  0
 }
 
 fn main() -> u8 {

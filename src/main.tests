@@ -173,3 +173,36 @@ test "a story that would go stale is refused" with scenarios {
       == CommandResult { exit_code: 2, stderr: "barmodel: line 1, column 6: {advice}\n" }
   })
 }
+
+fn shortfall(made: Int, wanted: Int) -> Text {
+  "barmodel: only {made} of {wanted} variants could be made\n"
+}
+
+test "holding every label leaves the report without variants, and says so" with scenarios {
+  with_tool(() => {
+    report = printed("""
+      One answer: ? = 75%
+
+      Equations
+        Let a be part 2 of the bar on line 1.
+        (1)  25 + a = 100   the total of the bar on line 1
+        ? = a
+
+      Worked solution
+        From (1):
+          a = 75
+        So ? = a = 75.
+
+      Closer to scale
+        [  25%  |           ?           ]  } 100%
+      """)
+
+    input = "[ 25%! | ? ] } 100%!\n"
+    expect run_command("", input: input) == CommandResult { ..report, stderr: shortfall(0, 3) }
+    expect run_command("--variants 0", input: input) == report
+  })
+}
+
+test "a picture with no answer isn't said to be short of variants" with scenarios {
+  with_tool(() => { expect refusal("[ 12! |  ? ]") == refusal("[ 12  |  ? ]") })
+}

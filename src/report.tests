@@ -1,3 +1,4 @@
+import random
 import tasks
 import ./fraction { Fraction }
 import ./reader
@@ -14,6 +15,24 @@ fn report_on(text: Str) -> Text {
 test "widths change nothing in the report" (seed: Int, has_errors: Bool, a: Int, b: Int) {
   drawn = sketch(seed, has_errors)
   expect report_on(drawn.typed(a)) == report_on(drawn.typed(b))
+}
+
+// Holds each label of a sketch that has room for the mark, with a chance of one in three.
+fn with_holds(typed: Str, seed: Int) -> Text {
+  var rng = random.new(seed), marked = copy typed.bytes
+  for at in 5..typed.size - 1 {
+    is_label_end = typed[at - 1].is_digit() and typed[at - 2] != 'r' and typed[at] is ' ' | '-'
+    if is_label_end and rng.below(3) == 0 { marked[at] = '!' }
+  }
+
+  marked.into_text() else panic("only ASCII was replaced")
+}
+
+test "a story and held labels change only the variants" (seed: Int, has_errors: Bool) {
+  typed = sketch(seed, has_errors).typed(0)
+  plain = report_on("//\n{typed}")
+  told = report_on("> A story\n{with_holds(typed, seed)}")
+  expect told.cut_text("\n\nVariant ").0 == plain.cut_text("\n\nVariant ").0
 }
 
 test "a true picture gets its hidden answer, or none for lack of information" {
@@ -52,6 +71,7 @@ table Mark | text: Str {
   skip     | ":"
   dash     | "-"
   point    | "."
+  hold     | "!"
   slash    | "/"
   wide     | "🍎"
   accent   | "\u{301}"

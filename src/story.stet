@@ -59,7 +59,7 @@ fn read_phrase(text: Str, picture: Picture) -> (Phrase, Int) {
     }
     '0'..='9' => {
       run = text[..run_size(text)]
-      if label_for(run, picture) is not none {
+      if label_for(run, picture) is some(number) and not picture.holds(number) {
         fail refusal("{run} is a label, which a variant changes, so write \{{run}} or spell it out")
       }
 

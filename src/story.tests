@@ -66,3 +66,8 @@ test "the story can't swallow what an editor shows as the next line" {
 test "a name may still begin with a character that is built on >" {
   expect reader.read(">\u{338} [ ? ]").bars[0].name == "≯"
 }
+
+test "a held number needs no braces, but may have them" {
+  expect first_retelling("> 1,200 or \{1,200}\n{sam}!") == ["1,200 or 1200"]
+  expect complaint("> 1,200 less 50\n{sam}!").starts_with("line 1, column 14: 50 is a label")
+}

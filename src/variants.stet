@@ -4,6 +4,7 @@ import big { Integer }
 import random
 import ./drawing { Drawing }
 import ./fraction { Fraction, divide_exactly, gcd }
+import ./holding
 import ./likeness { adds_no_alignment }
 import ./linear { System, Values }
 import ./meaning { fits_shape, value_of }
@@ -30,7 +31,8 @@ pub fn Variant.number_for(self, original: Picture, label: Fraction) -> Fraction 
   @renumbered.amounts[at].number else panic("a variant keeps every label")
 }
 
-// Only the numbers differ. Each one does, and two are equal just where they were equal before.
+// Only the numbers differ. Each one does unless it's held, and two are equal just where they were
+// equal before.
 spec fn has_new_numbers(original: Picture, renumbered: Picture) -> Bool {
   identical(renumbered, Picture { ..original, amounts: renumbered.amounts })
     and renumbered.amounts.size == original.amounts.size
@@ -38,28 +40,28 @@ spec fn has_new_numbers(original: Picture, renumbered: Picture) -> Bool {
       after = renumbered.amounts[i]
       identical(after, Amount { ..before, number: after.number })
     })
-    and are_new_labels(original.amounts, renumbered.amounts)
+    and are_new_labels(original.amounts, renumbered.amounts, original.held)
 }
 
-spec fn are_new_labels(before: [Amount], after: [Amount]) -> Bool {
+spec fn are_new_labels(before: [Amount], after: [Amount], held: [Fraction]) -> Bool {
   before.size == after.size and every i in 0..before.size {
     (after[i].number is none) == (before[i].number is none)
-      and (before[i].number is none or after[i].number != before[i].number)
+      and (before[i].number is not some(label) or (after[i].number == label) == held.has(label))
       and every j in 0..i {
         (after[i].number == after[j].number) == (before[i].number == before[j].number)
       }
   }
 }
 
-fn check_new_labels(before: [Amount], after: [Amount]) -> Bool {
-  claim if result { are_new_labels(before, after) }
+fn check_new_labels(before: [Amount], after: [Amount], held: [Fraction]) -> Bool {
+  claim if result { are_new_labels(before, after, held) }
 
   if before.size != after.size { return false }
   for i, amount in before {
     label = after[i].number
     if (label is none) != (amount.number is none) { return false }
-    if label is none { continue }
-    if label == amount.number { return false }
+    number = amount.number else continue
+    if (label == number) != held.has(number) { return false }
     for j in 0..i {
       if (label == after[j].number) != (amount.number == before[j].number) { return false }
     }
@@ -73,7 +75,7 @@ fn Variant.of(original: Picture, values: Values) -> Variant {
   claim adds_no_alignment(original, result.drawing.pairing)
 
   renumbered = relabeled(original, values)
-  if not check_new_labels(original.amounts, renumbered.amounts) {
+  if not check_new_labels(original.amounts, renumbered.amounts, original.held) {
     panic("a variant's labels don't follow the original's")
   }
 
@@ -106,20 +108,25 @@ pub fn for_verdict(picture: Picture, verdict: Verdict, count: Size, seed: Int) -
   if verdict is :one_answer(solution) { make(picture, solution, count, seed) } else { [] }
 }
 
-// The same seed gives the same variants.
+// The same seed gives the same variants. Held labels may leave fewer than `count`.
 pub fn make(picture: Picture, solution: Solution, count: Size, seed: Int) -> List<Variant> {
-  claim result.size == count
+  claim result.size == count or (result.size < count and not picture.held.is_empty())
   claim every variant in result { variant.is_variant_of(picture) }
 
   // New numbers never hand a pupil an alignment that the original didn't already force.
   claim every variant in result { adds_no_alignment(picture, variant.drawing.pairing) }
 
-  var maker = Maker.new(picture, solution, seed), variants = List<Variant>()
-  for _ in 0..count {
-    variants.push(Variant.of(picture, maker.next_values(random_tries)))
+  new_values(picture, solution, count, seed).map(values => Variant.of(picture, values))
+}
+
+fn new_values(picture: Picture, solution: Solution, count: Size, seed: Int) -> List<Values> {
+  if not picture.held.is_empty() {
+    return holding.find(picture, solution, grain_of(picture, solution.answer), count, seed)
   }
 
-  variants
+  var maker = Maker.new(picture, solution, seed), found = List<Values>()
+  for _ in 0..count { found.push(maker.next_values(random_tries)) }
+  found
 }
 
 fn relabeled(picture: Picture, values: Values) -> Picture {
@@ -137,7 +144,7 @@ fn Maker.new(picture: Picture, solution: Solution, seed: Int) -> Maker {
   system.free_smallest(example)
 
   // Sizes are counted in grains, unless that would make the smallest less than 1.
-  grain = grain_of(picture.amounts.filter_map(amount => amount.number), solution.answer)
+  grain = grain_of(picture, solution.answer)
   var unit = grain.mul(example.one), common = Integer.from_int(0)
   for size in example.amounts {
     if size.compare(unit) < 0 { unit = size }
@@ -158,7 +165,8 @@ fn Maker.new(picture: Picture, solution: Solution, seed: Int) -> Maker {
 
 // Returns a power of ten that divides all of the numbers, so that round numbers stay round. The
 // answer is left at least five grains, or there would be too few others near it.
-fn grain_of(labels: [Fraction], answer: Fraction) -> Integer {
+fn grain_of(picture: Picture, answer: Fraction) -> Integer {
+  labels = picture.amounts.filter_map(amount => amount.number)
   var grain = Integer.from_int(1)
   loop {
     larger = Fraction.whole(grain.mul_int(10))

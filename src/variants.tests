@@ -51,10 +51,34 @@ test "labels that differ stay different, so their edges don't line up" (seed: In
 
 test "the check on new labels rejects one that is kept, lost, split or merged" {
   before = reader.read("[ 2 | 2 | 3 | ? ]").amounts
-  expect check_new_labels(before, reader.read("[ 3 | 3 | 2 | ? ]").amounts)
+  expect check_new_labels(before, reader.read("[ 3 | 3 | 2 | ? ]").amounts, [])
 
   after = each("4 | 4 | 3 | ?", "4 | 4 |   | ?", "4 | 4 | ? | 5", "4 | 5 | 6 | ?", "4 | 4 | 4 | ?")
-  expect not check_new_labels(before, reader.read("[ {after} ]").amounts)
+  expect not check_new_labels(before, reader.read("[ {after} ]").amounts, [])
+}
+
+test "the check on new labels rejects a held one that changes, and another that doesn't" {
+  before = reader.read("[ 2! | 2 | 3 | ? ]")
+  (after, is_good) =
+    each(("2 | 2 | 4", true), ("5 | 5 | 4", false), ("2 | 5 | 4", false), ("2 | 2 | 3", false))
+  amounts = reader.read("[ {after} | ? ]").amounts
+  expect check_new_labels(before.amounts, amounts, before.held) == is_good
+}
+
+test "a held label stays, as do those equal to it, and the mark isn't drawn" (seed: Int) {
+  variants = variants_of("[ 12! | 30 | 12 | ? ] } 100!", 5, seed)
+  expect variants.size == 5
+  for variant in variants {
+    [12, other, 12, 100] = numbers_in(variant.drawing.text) else panic("three labels are held")
+    expect other != 30 and other != 12 and other + answer_of(variant) == 76
+    expect not variant.drawing.text.has('!')
+  }
+}
+
+test "round numbers stay round within a held total" (seed: Int) {
+  for variant in variants_of("[ 2,000 | 3,000 | ? ] } 10,000!", 3, seed) {
+    expect numbers_in(variant.drawing.text).all(number => number % 100 == 0)
+  }
 }
 
 test "a small round answer doesn't hold its variants to round numbers" {
