@@ -1,25 +1,31 @@
-// barmodel [--variants N] [--seed N] [FILE]
+// barmodel [--variants N] [--seed N] [--paper | --key] [FILE]
 //
 // Reads a bar model from the file, or from standard input, and reports on it.
 import cli
 import io
 import system
+import ./picture { Picture }
 import ./reader
 import ./report
-import ./solver
-import ./story
-import ./variants
+import ./solver { Verdict }
+import ./story { Story }
+import ./variants { Variant }
 
 // Solves a bar model, and says whether it determines one positive answer. A picture looks like
 // this:
 //
+//   > Ann has 3 times as many as Ben. They have {120} in all. How many has Ben?
 //   Ann [#####|#####|#####]  }
 //   Ben [# ? #]              } 120
+//
+// Each variant retells the story with its own numbers. A label such as 100%! keeps its number.
 data Options {
   file: cli.FileOrDash?,
   variants: Size = 3,  // how many variants to print
   seed: Int = 1,       // another seed gives other variants
-}
+  paper: Bool,         // print only the variants, as questions to hand out
+  key: Bool,           // print only the answers and the working for those questions
+} where not (paper and key), "--paper and --key can't be used together"
 
 Options is cli.Cli { file as "FILE" }
 
@@ -31,17 +37,17 @@ fn report_error(exit_code: u8, message: Str) -> u8 {
   io.report(exit_code, "barmodel: {system.unquoted_line(message)}")
 }
 
-// Prints the report on a picture, and returns the exit code.
+// Prints the report on a picture, or its paper or key, and returns the exit code.
 fn respond(text: Str, options: Options) -> u8 {
-  // Unless output is lost, it's the report on the picture's verdict, and the exit code agrees.
+  // Unless output is lost, it follows from the picture's verdict, and the exit code agrees. The
+  // variants are the same ones whether they're for the report, the paper or the key.
   claim if reader.read(text) returns picture and story.read(text, picture) returns wording {
     verdict = solver.solve(picture)
     made = variants.for_verdict(picture, verdict, options.variants, options.seed)
-    sections = report.sections(picture, wording, verdict, made)
     if io.with_stdout failed _ {
       result == 3
     } else {
-      io.printed() == sections.join("\n\n") + "\n"
+      io.printed() == output_for(picture, wording, verdict, made, options)
         and result == if verdict is :one_answer(_) { 0 } else { 1 }
     }
   } else {
@@ -52,17 +58,49 @@ fn respond(text: Str, options: Options) -> u8 {
   wording = story.read(text, picture) catch e { return report_error(unreadable, "{e}") }
   verdict = solver.solve(picture)
   made = variants.for_verdict(picture, verdict, options.variants, options.seed)
-  output = report.sections(picture, wording, verdict, made).join("\n\n") + "\n"
+  output = output_for(picture, wording, verdict, made, options)
   io.with_stdout(add => add(output)) catch e {
     return report_error(output_lost, "the output is incomplete: {e.text()}")
   }
 
-  if verdict is not :one_answer(_) { return no_single_answer }
+  if verdict is not :one_answer(_) {
+    if options.paper or options.key { io.print_error(report.verdict_text(picture, verdict)) }
+    return no_single_answer
+  }
+
   if made.size < options.variants {
     Log.line("barmodel: only {made.size} of {options.variants} variants could be made")
   }
 
   0
+}
+
+fn output_for(
+  picture: Picture,
+  wording: Story,
+  verdict: Verdict,
+  made: [Variant],
+  options: Options,
+) -> Text {
+  claim if not options.paper and not options.key {
+    result == report.sections(picture, wording, verdict, made).join("\n\n") + "\n"
+  } else if made.is_empty() {
+    result == ""
+  } else if options.paper {
+    result == report.paper(picture, wording, made).join("\n\n") + "\n"
+  } else {
+    result == report.key(picture, made).join("\n\n") + "\n"
+  }
+
+  sections = if options.paper {
+    report.paper(picture, wording, made)
+  } else if options.key {
+    report.key(picture, made)
+  } else {
+    report.sections(picture, wording, verdict, made)
+  }
+
+  if sections.is_empty() { "" } else { sections.join("\n\n") + "\n" }
 }
 
 fn main() -> u8 {

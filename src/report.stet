@@ -1,4 +1,5 @@
-// Writes what the teacher reads: the verdict first, and then a section for each thing that follows.
+// Writes what the teacher reads. The report has the verdict first, and then a section for each
+// thing that follows. The paper and the key have only its variants.
 import unicode
 import ./algebra
 import ./drawing
@@ -24,14 +25,7 @@ pub fn sections(picture: Picture, story: Story, verdict: Verdict, made: [Variant
   }
 
   var texts: List<Text> = [verdict_text(picture, verdict)]
-  found = equations.of(picture)
-  setup = equation_lines(picture, found)
-  if not setup.is_empty() { texts.push(section("Equations", setup)) }
-  if worked_lines(picture, found, verdict) is some(lines) {
-    heading = if verdict is :contradictory { "The contradiction" } else { "Worked solution" }
-    texts.push(section(heading, lines))
-  }
-
+  texts.append(working_sections(picture, verdict))
   if verdict is :one_answer(solution) {
     texts.push(scale_section(picture, solution))
     texts.append(variant_sections(picture, story, made))
@@ -40,7 +34,56 @@ pub fn sections(picture: Picture, story: Story, verdict: Verdict, made: [Variant
   texts
 }
 
-fn verdict_text(picture: Picture, verdict: Verdict) -> Text {
+// The questions, with nothing that gives them away.
+pub fn paper(picture: Picture, story: Story, made: [Variant]) -> List<Text> {
+  claim result.size == made.size
+  claim every at, variant in made {
+    result[at] == "Question {at + 1}\n{problem_text(picture, story, variant)}"
+  }
+
+  var texts = List<Text>()
+  for index, variant in made {
+    texts.push("Question {index + 1}\n{problem_text(picture, story, variant)}")
+  }
+
+  texts
+}
+
+// Each question's answer, and the working for its drawing as that was read back.
+pub fn key(picture: Picture, made: [Variant]) -> List<Text> {
+  claim result.size == made.size
+  claim every at, variant in made {
+    answer = picture.notation.label(variant.solution.answer)
+    result[at] == "Question {at + 1} (? = {answer})\n\n{marking_text(variant)}"
+  }
+
+  var texts = List<Text>()
+  for index, variant in made {
+    heading = "Question {index + 1} (? = {picture.notation.label(variant.solution.answer)})"
+    texts.push("{heading}\n\n{marking_text(variant)}")
+  }
+
+  texts
+}
+
+fn marking_text(variant: Variant) -> Text {
+  working_sections(variant.drawing.picture, :one_answer(variant.solution)).join("\n\n")
+}
+
+fn working_sections(picture: Picture, verdict: Verdict) -> List<Text> {
+  var texts = List<Text>()
+  found = equations.of(picture)
+  setup = equation_lines(picture, found)
+  if not setup.is_empty() { texts.push(section("Equations", setup)) }
+  if worked_lines(picture, found, verdict) is some(lines) {
+    heading = if verdict is :contradictory { "The contradiction" } else { "Worked solution" }
+    texts.push(section(heading, lines))
+  }
+
+  texts
+}
+
+pub fn verdict_text(picture: Picture, verdict: Verdict) -> Text {
   claim match verdict {
     :one_answer(solution) => {
       line = "One answer: ? = {picture.notation.label(solution.answer)}"
