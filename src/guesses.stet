@@ -27,16 +27,18 @@ pub fn Neighborhood.narrow(edit self, limit: Fraction) {
   }
 }
 
-// Returns some different round sizes, in a random order.
+// Returns some different sizes in a random order. The round ones come first, but none may fit.
 pub fn Neighborhood.draw(self, edit rng: random.Rng) -> List<Integer> {
   least = Integer.from_int(least_reach)
   reach = if @reach.compare(least) < 0 { least } else { @reach }
   middle = @middle().mul_int(1000)
   var sizes = List<Integer>()
-  for _ in 0..draws {
-    thousandths = middle.add(reach.mul_int(rng.between(-1000, 1000)))
-    grains = thousandths.div_rounded(@grain.mul_int(1000), :half_up) else panic("a grain isn't 0")
-    sizes.push_unique(grains.mul(@grain))
+  for grain in [@grain, Integer.from_int(1)] {
+    for _ in 0..draws {
+      thousandths = middle.add(reach.mul_int(rng.between(-1000, 1000)))
+      grains = thousandths.div_rounded(grain.mul_int(1000), :half_up) else panic("a grain isn't 0")
+      sizes.push_unique(grains.mul(grain))
+    }
   }
 
   sizes

@@ -32,11 +32,11 @@ fn drawn_near(original: Int, grain: Int, reach: Int, seed: Int) -> List<Int> {
   near.draw(edit rng).map(size => small(size))
 }
 
-test "favorites are near the original, and as round as leaves a choice" (seed: Int) {
+test "favorites are near the original, and the first are as round as leaves a choice" (seed: Int) {
   (reach, grain) = each((300, 100), (150, 10), (15, 1))
   sizes = drawn_near(1200, 100, reach, seed)
-  expect sizes.size >= 3 and Set.of(sizes).size == sizes.size
-  expect sizes.all(size => (size - 1200).abs() <= reach and size % grain == 0)
+  expect Set.of(sizes).size == sizes.size and sizes.all(size => (size - 1200).abs() <= reach)
+  expect sizes[..3].all(size => size % grain == 0)
 }
 
 test "a small amount still has neighbors" {

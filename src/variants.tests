@@ -125,3 +125,9 @@ test "every picture with an answer has variants, with its shape and all new numb
     expect meaning.check_fit(relabeled(original, values), values)
   }
 }
+
+test "seeds differ even if no round number fits a held total" {
+  text = "[#|#|#|# 1200 #|#|#|#| ? ] } 10000!"
+  answers = [1, 2].map(seed => variants_of(text, 3, seed).map(variant => answer_of(variant)))
+  expect answers[0].sorted() != answers[1].sorted()
+}
