@@ -23,3 +23,29 @@ expect_answer "$(repeat 2000 3)"
 echo '[ 30 | ? ] } 101' > in
 "$PROGRAM" --variants 1000 in > out
 [ "$(grep '^Variant ' out | cut -d = -f 2 | sort -u | wc -l)" -eq 1000 ]
+
+expect_questions() {
+  "$PROGRAM" --paper --variants "$1" in > out 2> err
+  [ "$(grep -c '^Question ' out)" = "$2" ] || { cat err; exit 1; }
+}
+
+# The two labels can add up to anything from 3 to 359, except the original's 105.
+echo '[ 40 | 65 | ? ] } 360!' > in
+expect_questions 1000 356
+
+echo '[ 12! | ? ] } 30' > in
+expect_questions 10000 10000
+
+echo "[$(repeat 999 '#|')# ? #| 5000 ] } 12000!" > in
+expect_questions 3 3
+
+# The search has to give up on these. Pairs can't make an odd total, and 300 different whole labels
+# add up to more than 45100.
+echo "[#|# 1.5 #|=|= ? =] } $(repeat 2000 9)!" > in
+expect_questions 3 0
+
+echo "[$(seq -f '%g.5' -s '|' 0 299)| ? ] } 45100!" > in
+expect_questions 3 0
+
+{ yes '> Ann has {30} of {101}, and Ben has 7.' | head -n 20000; echo '[ 30 | ? ] } 101'; } > in
+expect_questions 3 3

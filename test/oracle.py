@@ -93,7 +93,7 @@ def must_meet(amounts, a, b):
     return not is_possible(zeros, [{a: 1, b: -1}])
 
 
-def is_same_problem(text, drawing, keeps_numbers):
+def is_same_problem(text, drawing, keeps_numbers, held=()):
     (pieces, totals), (new_pieces, new_totals) = read_apart(text), read_apart(drawing)
     if len(pieces) != len(new_pieces):
         return False
@@ -108,12 +108,14 @@ def is_same_problem(text, drawing, keeps_numbers):
             result = combine(result, 1, {dict(moves)[column]: times}, 1)
         return result
 
+    kept = (None, "?", *held)
+
     def matches(olds, news):
         labels = {(old[2], new[2]) for old, new in zip(olds, news)}
         return (
             [(moved(size), fill) for size, fill, _ in olds] == [tuple(new[:2]) for new in news]
             and len(labels) == len({old for old, _ in labels}) == len({new for _, new in labels})
-            and all((old == new) == (keeps_numbers or old in (None, "?")) for old, new in labels)
+            and all((old == new) == (keeps_numbers or old in kept) for old, new in labels)
             and all(new not in (None, "?") for old, new in labels if old != new)
         )
 
@@ -203,13 +205,14 @@ def check(text):
     return "impossible"
 
 
-counts = {"one answer": 0, "too little": 0, "impossible": 0}
-for seed in range(int(sys.argv[1]) if len(sys.argv) > 1 else 1000):
-    for picture in random_picture(random.Random(seed)), crowded_picture(random.Random(seed)):
-        try:
-            counts[check(picture)] += 1
-        except Exception:
-            print(picture)
-            raise
-print(counts)
-assert min(counts.values()) >= 100
+if __name__ == "__main__":
+    counts = {"one answer": 0, "too little": 0, "impossible": 0}
+    for seed in range(int(sys.argv[1]) if len(sys.argv) > 1 else 1000):
+        for picture in random_picture(random.Random(seed)), crowded_picture(random.Random(seed)):
+            try:
+                counts[check(picture)] += 1
+            except Exception:
+                print(picture)
+                raise
+    print(counts)
+    assert min(counts.values()) >= 100
