@@ -50,6 +50,11 @@ fn respond(text: Str, options: Options) -> u8 {
       io.printed() == output_for(picture, wording, verdict, made, options)
         and result == if verdict is :one_answer(_) { 0 } else { 1 }
     }
+  }
+
+  // A mistake in the picture or in its story is refused.
+  claim if reader.read(text) returns picture {
+    if story.read(text, picture) fails _ { result == 2 and io.printed() == "" }
   } else {
     result == 2 and io.printed() == ""
   }

@@ -212,6 +212,13 @@ fn variant_sections(picture: Picture, story: Story, made: [Variant]) -> List<Tex
 
 // What a pupil is given: any story, with the variant's numbers, and then its drawing.
 fn problem_text(picture: Picture, story: Story, variant: Variant) -> Text {
+  claim result
+    == if story.lines.is_empty() {
+      variant.drawing.text
+    } else {
+      "{drawing.indented(story.retold(picture, variant))}\n\n{variant.drawing.text}"
+    }
+
   if story.lines.is_empty() { return variant.drawing.text }
   "{drawing.indented(story.retold(picture, variant))}\n\n{variant.drawing.text}"
 }

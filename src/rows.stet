@@ -78,6 +78,9 @@ pub fn read(line: Int, text: Str) -> Row {
     result == Row { line } or (cells.split(line, text) returns drawn and is_typed_in(result, drawn))
   }
 
+  // The story adds nothing to the picture.
+  claim if is_story(text) { succeeds and result == Row { line } }
+
   var row = Row { line }
 
   if is_comment(text) or is_story(text) { return row }

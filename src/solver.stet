@@ -76,6 +76,23 @@ pub fn solve(picture: Picture) -> Verdict {
   :too_little(find_doubt(picture, system, value_of(example, picture.question)))
 }
 
+// Whichever labels are held, there's the same one answer, or the same doubt, or no way to fit.
+pub proof fn holding_changes_no_answer(plain: Picture, marked: Picture) {
+  require identical(marked, Picture { ..plain, held: marked.held })
+
+  claim if solve(plain) returns first and solve(marked) returns second {
+    match (first, second) {
+      (:one_answer(a), :one_answer(b)) => a.answer.numerator.value() * b.answer.denominator.value()
+        == b.answer.numerator.value() * a.answer.denominator.value()
+      (:too_little(_), :too_little(_)) => true
+      (:one_answer(_) | :too_little(_), _) | (_, :one_answer(_) | :too_little(_)) => false
+      else => true
+    }
+  }
+
+  prove every values: Values { fits(plain, values) == fits(marked, values) }
+}
+
 // Returns the equations that stay true when the picture is given new numbers.
 pub fn shape_system(picture: Picture) -> System {
   claim every values: Values {

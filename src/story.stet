@@ -50,6 +50,14 @@ const separators = ascii_set(",./")
 
 // Returns what `text` begins with, and how many bytes that takes up.
 fn read_phrase(text: Str, picture: Picture) -> (Phrase, Int) {
+  // Words are as they were typed, and a number is some label's.
+  claim if succeeds {
+    match result.0 {
+      :words(typed) => typed == text[..result.1]
+      :number(number) => any amount in picture.amounts { amount.number == number }
+    }
+  }
+
   match text[0] {
     '}' => fail refusal("this } has no \{")
     '{' => {
@@ -94,10 +102,20 @@ fn label_for(written: Str, picture: Picture) -> Fraction? {
 
 // Returns the lines with the numbers of a variant of `original`.
 pub fn Story.retold(self, original: Picture, variant: Variant) -> List<Text> {
+  claim result.size == @lines.size
+  claim every at, line in @lines {
+    result[at] == line.map(phrase => phrase.retold(original, variant)).join("")
+  }
+
   @lines.map(line => line.map(phrase => phrase.retold(original, variant)).join(""))
 }
 
 fn Phrase.retold(self, original: Picture, variant: Variant) -> Text {
+  claim match self {
+    :words(typed) => result == typed
+    :number(number) => result == original.notation.number(variant.number_for(original, number))
+  }
+
   match self {
     :words(typed) => typed
     :number(number) => original.notation.number(variant.number_for(original, number))

@@ -27,8 +27,30 @@ pub spec fn Variant.is_variant_of(self, original: Picture) -> Bool {
 
 // Returns what has taken the place of one of the original's labels.
 pub fn Variant.number_for(self, original: Picture, label: Fraction) -> Fraction {
+  // It's the number that the drawing has in each place where the original had that label.
+  claim if @is_variant_of(original) {
+    every i, amount in original.amounts {
+      if amount.number == label {
+        @drawing.picture.amounts[@drawing.pairing.amounts[i]].number == result
+      }
+    }
+  }
+
+  claim if @is_variant_of(original) and original.held.has(label) { result == label }
+
   at = original.amounts.find_where(amount => amount.number == label) else panic("it's a label")
   @renumbered.amounts[at].number else panic("a variant keeps every label")
+}
+
+// A pupil sees each held number where the original had it.
+pub proof fn held_numbers_stay(original: Picture, variant: Variant) {
+  require variant.is_variant_of(original)
+
+  claim every i, amount in original.amounts {
+    if amount.number is some(number) and original.held.has(number) {
+      variant.drawing.picture.amounts[variant.drawing.pairing.amounts[i]].number == number
+    }
+  }
 }
 
 // Only the numbers differ. Each one does unless it's held, and two are equal just where they were
@@ -105,6 +127,12 @@ type Maker {
 
 // A picture with no single positive answer has none.
 pub fn for_verdict(picture: Picture, verdict: Verdict, count: Size, seed: Int) -> List<Variant> {
+  claim if verdict is :one_answer(solution) {
+    identical(result, make(picture, solution, count, seed))
+  } else {
+    result.is_empty()
+  }
+
   if verdict is :one_answer(solution) { make(picture, solution, count, seed) } else { [] }
 }
 
