@@ -1,7 +1,8 @@
 # barmodel
 
 Reads a bar model that is typed as text, and says whether it determines one positive answer. If it
-does, you get a worked solution, a drawing that is closer to scale, and variants with new numbers.
+does, you get a worked solution, a drawing that is closer to scale, and variants with new numbers,
+which can be printed as a paper and its key.
 
 Build it with `stet build`, which writes tmp/main. Then give it a file, or standard input.
 
@@ -58,6 +59,52 @@ exit code is 0 for one answer, 1 for no single positive answer, 2 for a picture 
 can't be read, and 3 if the report couldn't be written. A pipe that closes early, as with `| head`,
 ends it with 141.
 
+## A paper and its key
+
+    $ cat examples/pens.txt
+    > Mia pays for 4 pens with a $50 note, and gets ${18} change.
+    > What does a pen cost?
+    [# ? #|#|#|#| $18 ] } $50!
+
+    $ tmp/main --paper --variants 1 examples/pens.txt
+    Question 1
+      Mia pays for 4 pens with a $50 note, and gets $14 change.
+      What does a pen cost?
+
+      [## ? ###|########|########|########|     $14     ]  } $50
+
+    $ tmp/main --key --variants 1 examples/pens.txt
+    Question 1 (? = $9)
+
+    Equations
+      Let a be each # part.
+      (1)  4a + 14 = 50   the total of the bar on line 1
+      ? = a
+
+    Worked solution
+      From (1):
+        4a = 36
+        a = 9
+      So ? = a = 9.
+
+`--paper` and `--key` each replace the report, and can't be used together. Give both runs the same
+`--variants` and `--seed`, and their questions are that report's variants. If the picture has no
+single positive answer, they print nothing, put the verdict on standard error, and exit with 1.
+
+**The story** is the lines that begin with `>`, which each variant prints above its drawing. A number
+in braces stands for the labels of that value, and becomes their number in the variant. Units go
+outside, as in `${18}`. Braces that are unmatched or hold anything else are refused. So is a label's
+number outside braces, unless it's held, since it would go stale: brace it, or spell it out.
+
+**A held label** has `!` straight after it, as in `100%!` or `[## 12! ##]`. It keeps its number in
+every variant, as do the labels that equal it. Only a whole number can be held, and `[!25!]` is a fill.
+
+Holding may leave too few variants, or none. You get those that were found, a line on standard error
+such as "only 1 of 3 variants could be made", and exit code 0. The search gives up on one answer after
+1,000 tries that lead nowhere, and altogether after 200,000, which usually takes under a second. That
+is enough to find every variant where one or two numbers change, the labels fix every part, and
+everything lies within a held total of 360 or less. A harder picture may have some that aren't found.
+
 ## Drawing a picture
 
 Use a fixed-width font and spaces. How wide you draw something never matters.
@@ -76,7 +123,7 @@ Use a fixed-width font and spaces. How wide you draw something never matters.
   after one of them. Write `:` in place of `}` to pass a bar by.
 - **A label** is `12`, `1,200`, `2.5` or `3/4`, or the picture's one `?`. It may have a unit, as in
   `$12` or `12 kg`, if every number has the same one.
-- **A comment** is a line that begins with `//`.
+- **A comment** is a line that begins with `//`. For the picture, a line of the story is one too.
 
 This has three totals, and its answer is 10.
 
@@ -100,11 +147,19 @@ cover runs that finish.
   information is never answered.
 - If a picture is called contradictory, or said to have no positive answer, then no positive amounts
   fit it.
-- The first line gives the verdict and its answer, the two answers offered for a doubt are the two
-  that were found to fit, and each variant's heading gives that variant's answer. The drawings that are
-  printed are the ones that were checked.
+- A line of the story adds nothing to the picture. Once the picture is read, which labels are held
+  changes neither whether it has one answer, several or none, nor what the one answer is.
+- The report's first line gives the verdict and its answer, the two answers offered for a doubt are
+  the two that were found to fit, and each variant's heading, in the report or the key, gives that
+  variant's answer. The drawings that are printed are the ones that were checked.
+- The report, the paper and the key have the same variants in the same order. A question on the paper
+  is its heading, its story and its drawing, and nothing else.
+- Once the story has been split into words and numbers in braces, each of those numbers becomes the
+  one that the variant's drawing has wherever the original had that label.
+- With nothing held, there are as many variants as were asked for.
 - The exit code is 0 or 1 as the verdict has one answer or not, and 3 if the report couldn't be
-  written, unless a closed pipe ends the run. A picture that can't be read gets 2, and no report.
+  written, unless a closed pipe ends the run. A picture or a story that can't be read gets 2, and no
+  report.
 
 **Checked on every run,** where a failure would stop the program before it prints anything. It's
 proved that these checks can't be skipped, and that they're enough.
@@ -113,16 +168,20 @@ proved that these checks can't be skipped, and that they're enough.
 - The scale drawing, when it's read back, has the original's bars, names, parts, fills, labels, braces
   and totals, with the `?` in the same place. Edges that lined up still do, and no others do unless
   they would meet whatever the numbers were. So it allows just the answers that the original does.
-- The same goes for each variant, except that every number is new. Two of its labels are equal just
-  where the original's were.
+- The same goes for each variant, except that every number is new unless it's held, and a held one
+  never is. Two of its labels are equal just where the original's were.
 - Each variant's drawing has just one answer, which is positive and whole and satisfies all of its
   braces.
 - Each answer above, and each label in a drawing, reads back as the same number and unit.
 
 **Only tested**
-- Splitting a line: whether it's a comment, which column each character is in, where its bars, braces
-  and totals are, and which fill a part has. So it's only tested that widths, and characters that
-  can't be seen, change nothing in this first step.
+- Splitting a line: whether it's a comment or part of the story, which column each character is in,
+  where its bars, braces and totals are, and which fill a part has. So it's only tested that widths,
+  and characters that can't be seen, change nothing in this first step.
+- Which labels a `!` holds, and that it changes nothing else in the picture or the working.
+- Splitting the story, which stories are refused, and how its lines and numbers are written out.
+- That the key's working is what the question's drawing gets alone, and all that goes to standard error.
+- That the search with held labels finds as many variants as it should, near the original's numbers.
 - Which number a label's characters stand for, that mixed units are refused, that no total is left
   out, which bars a total counts, and which amount has the `?`. The checks above read back with this
   same reader, so they would share its mistakes.
@@ -134,3 +193,4 @@ proved that these checks can't be skipped, and that they're enough.
 
 The tests use made-up pictures with hidden answers. test/oracle.py has a second reader and solver,
 which judge the built program's verdicts and compare each of its drawings with the original.
+test/handout.py uses them on stories, held labels, papers and keys.

@@ -90,6 +90,7 @@ pub proof fn holding_changes_no_answer(plain: Picture, marked: Picture) {
     }
   }
 
+  // The verdict is about what fits, and that doesn't depend on what is held.
   prove every values: Values { fits(plain, values) == fits(marked, values) }
 }
 
