@@ -1,13 +1,14 @@
 # Notes
 
 ## Open questions
-The ticket on stories and held labels left these open, so they were decided here.
+The ticket on `--even` left these open, so they were decided here.
 
-- **Is `12,30` in a story two numbers?** No. The ticket makes it one run of digits, which equals no
-  label, so it's printed as typed even if 12 and 30 are labels. `12, 30` is two, and is refused. The
-  alternative is to look at each group of a run that isn't a number.
-- **May a story's braces have spaces in them?** No, `{ 12 }` is refused, as holding more than a number.
-- **What does a `>` with no words print?** An empty line, with no indent, as a gap in a drawing does.
+- **May parts with one fill differ in width?** Yes, since a part is wider only where that's needed. A
+  long label widens only its own part, and a bar that has to reach a far edge is stretched in one
+  part, so two `=` under three `#` are 9 and 15 columns. The alternative is to give them one width,
+  which looks more like equal parts, but widens some that could be 8.
+- **Is a brace's label a "long label" too?** Yes. It gets a space and a dash on each side, as in
+  `{- 1200 -}`, even if that widens a part. A scale drawing can squeeze it to `{-1200--}`.
 
 ## Rules that must always hold
 1. Amounts come from labels, matching fills and aligned edges. Drawing a part wider or narrower
@@ -21,11 +22,15 @@ The ticket on stories and held labels left these open, so they were decided here
 7. Every line of a worked solution is true, and it ends at the answer.
 8. The report's first line and the exit code are the verdict's, and a variant's heading in the report
    or the key has its own answer. The paper has no verdict, answer or working.
-9. For one picture, count and seed, question k is one problem everywhere: its story has its drawing's
-   numbers, the key solves that drawing, and it's the report's variant k.
+9. For one picture, count and seed, and with or without `--even`, question k is one problem
+   everywhere: its story has its drawing's numbers, the key solves that drawing, and it's the report's
+   variant k.
 10. Neither the story nor holding changes a picture's verdict or answer.
 11. Holding doesn't leave fewer variants than there could be, where one or two numbers change, the
     labels fix every part, and everything lies within a held total of 360 or less.
+12. With `--even`, widths tell nothing of the amounts: two variants of a picture have their edges in
+    the same columns whenever their labels are equally long.
+13. `--even` changes no verdict, number, story, answer or exit code, and no variant is lost by it.
 
 ## Other rules that a user would notice
 - A picture whose answer is 3.5 or 10/3 is answered, with a remark that it isn't whole.
@@ -41,7 +46,9 @@ The ticket on stories and held labels left these open, so they were decided here
 - A line of the story has a line number and breaks a column of `}`, as a comment does. A mistake in it
   is refused even if no variant would be printed, but a mistake in the picture is reported first.
 - Only 0 to 9 are digits in a story, and only one `,` `.` or `/` joins two of them, so `12...30` is two
-  numbers.
+  numbers. `12,30` is one run that equals no label, and is printed as typed.
+- A story's braces can't have spaces in them, so `{ 12 }` is refused. A `>` with no words prints an
+  empty line, with no indent.
 - A label is whole, and so can be held, by its value: `$50.00!` can be. `12 !` and `12! kg` are refused.
 - A name is only a caption. Two bars with the same name needn't be equal.
 - Columns are counted as a terminal shows them, so a Chinese character or an emoji takes two. A tab in
@@ -50,13 +57,19 @@ The ticket on stories and held labels left these open, so they were decided here
   fraction, they all are.
 - A picture with no single answer gets its equations, but no solution, drawing or variants. A
   contradiction is worked through to the line that is false.
-- A drawing is about 30 to 60 columns across, or more if labels need it. It grows without limit until
-  every edge is within a tenth of its width of the true place, so a long label on a thin part makes it
-  wide.
+- A scale drawing is about 30 to 60 columns across, or more if labels need it. It grows without limit
+  until every edge is within a tenth of its width of the true place, so a long label on a thin part
+  makes it wide.
 - A drawing drops comments, commas in numbers and a unit on the `?`.
 - A drawing lines up edges that the original didn't only where fills, or a label that is used twice,
   put them in one place whatever the numbers are. Edges that meet only because of the numbers, even
   held ones, are drawn a column apart, so as not to give a pupil a new fact.
+- With `--even`, edges that would meet only because parts are 8 wide are a column apart too. Which one
+  moves never depends on the numbers, so the smaller amount may be the wider. No part is widened just
+  to line up edges that the original didn't.
+- With `--even`, a brace across a gap is as narrow as its label allows, which may be less than 8.
+- `--key --even` works from the even drawing, so its line numbers and the edges that it says line up
+  are that drawing's.
 - Where the picture leaves some sizes open, the scale drawing picks some that fit, and says so.
 - In a variant every part is a whole number, even if the original had decimals. Every label that isn't
   held changes, and no two variants share an answer with each other or the original.
