@@ -1,5 +1,6 @@
 // Draws a picture in the notation that the reader reads, and then reads it back to be sure.
 import unicode { display_width }
+import ./even
 import ./likeness { Pairing, says_the_same }
 import ./linear { Values }
 import ./picture { Amount, Bar, Picture }
@@ -25,7 +26,24 @@ data Line { text: Text = "", bar_line: Int? = none }
 pub fn draw(picture: Picture, values: Values) -> Drawing {
   claim result.shows(picture)
 
-  text = indented(draw_lines(picture, values))
+  draw_at(picture, scale_columns(picture, values))
+}
+
+// `renumbered` is `original` with other numbers, of which only the lengths affect the columns.
+pub fn draw_evenly(renumbered: Picture, original: Picture) -> Drawing {
+  claim result.shows(renumbered)
+
+  draw_at(renumbered, even.columns(original, label_widths(renumbered)))
+}
+
+fn scale_columns(picture: Picture, values: Values) -> List<Int> {
+  scale.columns(picture, values, min_widths(picture, label_texts(picture)))
+}
+
+fn draw_at(picture: Picture, columns: [Int]) -> Drawing {
+  claim result.shows(picture)
+
+  text = indented(draw_lines(picture, columns))
   read = reader.read(text) catch _ { panic("a drawing can't be read back") }
   pairing =
     likeness.compare(picture, read) else panic("a drawing doesn't say what its picture said")
@@ -36,12 +54,11 @@ pub fn indented(lines: [Text]) -> Text {
   lines.map(line => if line.is_empty() { "" } else { "  {line}" }).join("\n")
 }
 
-fn draw_lines(picture: Picture, values: Values) -> List<Text> {
-  labels = List.filled_by(picture.amounts.size, index => label_text(picture, index))
+// `columns` has each edge's column, counted from after the names.
+fn draw_lines(picture: Picture, columns: [Int]) -> List<Text> {
+  labels = label_texts(picture)
   names = picture.bars.map(bar => if bar.name.is_empty() { 0 } else { display_width(bar.name) + 1 })
   margin = names.max() else panic("a picture has a bar")
-  columns =
-    scale.columns(picture, values, min_widths(picture, labels)).map(column => column + margin)
 
   var lines = List<Line>(), last_line = picture.amounts[0].line
   for index, amount in picture.amounts {
@@ -53,7 +70,7 @@ fn draw_lines(picture: Picture, values: Values) -> List<Text> {
 
     last_line = amount.line
 
-    (from, to) = (columns[span.from], columns[span.to])
+    (from, to) = (margin + columns[span.from], margin + columns[span.to])
     if amount.place is :brace(_) and not lines[lines.size - 1].has_room_from(from) {
       lines.push(Line {})
     }
@@ -77,6 +94,14 @@ fn draw_lines(picture: Picture, values: Values) -> List<Text> {
   for (bars, label) in totals { add_total(edit lines, bars_width, bars, label) }
 
   lines.map(line => "{line.text.trim_end()}")
+}
+
+fn label_texts(picture: Picture) -> List<Text> {
+  List.filled_by(picture.amounts.size, index => label_text(picture, index))
+}
+
+fn label_widths(picture: Picture) -> List<Int> {
+  label_texts(picture).map(label => display_width(label))
 }
 
 fn label_text(picture: Picture, index: Size) -> Text {

@@ -4,7 +4,7 @@ import ./solver
 fn redrawn(lines: [Str]) -> Text {
   drawn = reader.read(lines.join("\n"))
   :one_answer(solution) = solver.solve(drawn) else return "no answer"
-  draw_lines(drawn, solution.example).join("\n")
+  draw_lines(drawn, scale_columns(drawn, solution.example)).join("\n")
 }
 
 test "parts get widths in proportion" {
@@ -135,7 +135,9 @@ fn read_in_order(text: Str) -> Picture {
 test "a redrawn picture says what the original said" (seed: Int, erased: u8) {
   var original = read_in_order(sketch(seed).typed(0))
   :one_answer(solution) = solver.solve(original) else return
-  var again = read_in_order(draw(original, solution.example).text)
+  is_even = each(false, true)
+  drawing = if is_even { draw_evenly(original, original) } else { draw(original, solution.example) }
+  var again = read_in_order(drawing.text)
   expect again.question == original.question
   expect again.bars.map(bar => bar.name) == original.bars.map(bar => bar.name)
   expect again.amounts.map(it => (it.fill, it.number))
@@ -189,6 +191,7 @@ test "an awkward name, fill or unit is refused, or else is redrawn" {
         drawn = reader.read(text) catch _ { continue }
         :one_answer(solution) = solver.solve(drawn) else continue
         expect findings(draw(drawn, solution.example).picture) == findings(drawn)
+        expect findings(draw_evenly(drawn, drawn).picture) == findings(drawn)
         redrawn_count += 1
       }
     }

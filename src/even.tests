@@ -1,0 +1,51 @@
+import ./drawing
+import ./reader
+
+fn redrawn(lines: [Str]) -> List<Text> {
+  typed = reader.read(lines.join("\n"))
+  drawing.draw_evenly(typed, typed).text.lines().map(line => "{line.trim_prefix("  ")}")
+}
+
+test "a part is 8 columns, whatever its amount" {
+  expect redrawn(["[#|1|99999| |# ? #|🍎]"])
+    == ["[#######|   1   | 99999 |       |## ? ##|🍎🍎🍎 ]"]
+}
+
+test "a long label gets just enough room, and widens no other part" {
+  expect redrawn(["[100000|?]"]) == ["[ 100000 |   ?   ]"]
+  expect redrawn(["[#100#|#1000#|#|?]"]) == ["[# 100 #|# 1000 #|#######|   ?   ]"]
+  expect redrawn(["[🍎12🍎|?]"]) == ["[🍎 12 🍎|   ?   ]"]
+  expect redrawn(["[12公斤|?]"]) == ["[ 12 公斤 |   ?   ]"]
+}
+
+test "a brace's label gets a space and a dash on each side" {
+  expect redrawn(["[ ?  |#]", "<1200>"]) == ["[   ?    |#######]", `{- 1200 -}`]
+  expect redrawn(["[  30  ]", "[20]<-?>"]) == ["[      30      ]", "[  20   ]<- ? ->"]
+}
+
+test "a part reaches the edges that it lined up with" {
+  expect redrawn(["[#|#|#]", "[ 5 |?]"])
+    == ["[#######|#######|#######]", "[       5       |   ?   ]"]
+}
+
+test "edges that weren't lined up are kept apart, whichever amount is larger" {
+  (first, second) = each((5, 7), (7, 5))
+  expect redrawn(["[{first}|?]", "[ {second}|  ]"])
+    == ["[   {first}   |   ?   ]", "[   {second}    |       ]"]
+}
+
+test "edges that must meet needn't be kept apart, and aren't brought together" {
+  expect redrawn(["[#|5|?]", "[##|  5]"]) == ["[#######|   5   |   ?   ]", "[#######|   5   ]"]
+  expect redrawn(["[#1000#|?]", "[#]"]) == ["[# 1000 #|   ?   ]", "[#######]"]
+}
+
+test "the edge that is pushed aside has room to spare, or else isn't a fill's" {
+  expect redrawn(["[ 9|? ]", "[1|2|3]"])
+    == ["[   9    |      ?       ]", "[   1   |   2   |   3   ]"]
+
+  expect redrawn(["[ ?]", "[#|#]"]) == ["[   ?    ]", "[#######|#######]"]
+}
+
+test "a bar that lines up with nothing is moved aside, and not widened" {
+  expect redrawn(["[#|#]", " [?|5]"]) == ["[#######|#######]", " [   ?   |   5   ]"]
+}
