@@ -11,14 +11,17 @@ import ./solver { distance_terms, shape_system }
 const part_width = 8
 
 // A part or a brace.
-data Stretch { from: Edge, to: Edge, min_width: Int, is_filled: Bool }
+data Stretch { from: Edge, to: Edge, min_width: Int, is_part: Bool, is_filled: Bool }
 
 // `leaving` and `arriving` have the stretches that begin and end at each edge.
 type Frame { shape: System, leaving: List<List<Stretch>>, arriving: List<List<Stretch>> }
 
 // Returns each edge's column, from 0. `label_widths` has 0 for an amount with no label.
 pub fn columns(picture: Picture, label_widths: [Int]) -> List<Int> {
-  Frame.new(picture, label_widths).packed()
+  frame = Frame.new(picture, label_widths)
+  layout = frame.tightened(frame.packed())
+  left = layout.min() else panic("a picture has edges")
+  layout.map(column => column - left)
 }
 
 fn Frame.new(picture: Picture, label_widths: [Int]) -> Frame {
@@ -30,6 +33,7 @@ fn Frame.new(picture: Picture, label_widths: [Int]) -> Frame {
       from: span.from,
       to: span.to,
       min_width: frame.min_width(picture, amount, label_widths[index]),
+      is_part: amount.place is :part(_),
       is_filled: amount.fill is not none,
     }
 
@@ -99,4 +103,63 @@ fn Frame.earliest_columns(self) -> List<Int> {
     for edge in 0..layout.size { layout[edge] = @first_column(edge, layout) }
     if layout == before { return layout }
   }
+}
+
+// Packing to the left stretches a bar that lines up only at its right end, so this draws the left
+// edge of each part in. Every move narrows a part and widens none, so this ends.
+fn Frame.tightened(self, take layout: List<Int>) -> List<Int> {
+  parts = @leaving.flat_map(stretches => stretches.filter(stretch => stretch.is_part))
+  loop {
+    before = copy layout
+    for part in parts {
+      while @narrowed(part, layout) is some(better) { layout = better }
+    }
+
+    if layout == before { return layout }
+  }
+}
+
+fn Stretch.spare_room(self, layout: [Int]) -> Int { layout[@to] - layout[@from] - @min_width }
+
+// Moves the part's left edge to the right, by the least distance that lines up nothing new.
+fn Frame.narrowed(self, part: Stretch, layout: [Int]) -> List<Int>? {
+  for distance in 1..=part.spare_room(layout) {
+    moving = @followers(part.from, distance, layout)
+    if moving.has(part.to) { return none }
+
+    var moved = copy layout
+    for edge in moving { moved[edge] += distance }
+    if not @adds_alignment(moved) { return moved }
+  }
+
+  none
+}
+
+// Returns `first` and the edges that have to move with it, so that no part gets wider and nothing
+// gets too narrow.
+fn Frame.followers(self, first: Edge, distance: Int, layout: [Int]) -> Set<Edge> {
+  var moving = Set<Edge>(), waiting: List<Edge> = [first]
+  while waiting.pop() is some(edge) {
+    if moving.has(edge) { continue }
+    moving.add(edge)
+    for stretch in @arriving[edge] {
+      if stretch.is_part { waiting.push(stretch.from) }
+    }
+
+    for stretch in @leaving[edge] {
+      if stretch.spare_room(layout) < distance { waiting.push(stretch.to) }
+    }
+  }
+
+  moving
+}
+
+fn Frame.adds_alignment(self, layout: [Int]) -> Bool {
+  var taken = Map<Int, Edge>()
+  for edge, column in layout {
+    first = taken.get_or_insert(column, edge)
+    if first != edge and not @must_meet(first, edge) { return true }
+  }
+
+  false
 }

@@ -49,3 +49,25 @@ test "the edge that is pushed aside has room to spare, or else isn't a fill's" {
 test "a bar that lines up with nothing is moved aside, and not widened" {
   expect redrawn(["[#|#]", " [?|5]"]) == ["[#######|#######]", " [   ?   |   5   ]"]
 }
+
+test "a bar that lines up only at its right end isn't stretched" {
+  expect redrawn(["[#|#|# ? #]", "   [###|##]"])
+    == ["[#######|#######|## ? ##]", "        [#######|#######]"]
+
+  // Its left edge stops short of the one above.
+  expect redrawn(["[#|#|###]", "     [ ?]"])
+    == ["[#######|#######|#######]", "               [   ?    ]"]
+}
+
+test "a bar that is drawn in takes along those that start with it" {
+  expect redrawn(["[#|#|###]", "     [ ?]", "     [ 123456789 ]"])
+    == ["[#######|#######|#######]", "               [   ?    ]", "               [ 123456789 ]"]
+}
+
+test "a brace grows, so that a part needn't" {
+  expect redrawn(["[#|#|#|#|###]", "<---?----|-5>", "         [  ]"]) == [
+    `[#######|#######|#######|#######|#######]`,
+    `{------------- ? --------------|-- 5 ---}`,
+    `                               [        ]`,
+  ]
+}
