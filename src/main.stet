@@ -1,4 +1,4 @@
-// barmodel [--variants N] [--seed N] [--paper | --key] [FILE]
+// barmodel [--variants N] [--seed N] [--paper | --key] [--even] [FILE]
 //
 // Reads a bar model from the file, or from standard input, and reports on it.
 import cli
@@ -25,6 +25,7 @@ data Options {
   seed: Int = 1,       // another seed gives other variants
   paper: Bool,         // print only the variants, as questions to hand out
   key: Bool,           // print only the answers and the working for those questions
+  even: Bool,          // draw the variants with even parts, so that a ruler can't find the answer
 } where not (paper and key), "--paper and --key can't be used together"
 
 Options is cli.Cli { file as "FILE" }
@@ -43,7 +44,7 @@ fn respond(text: Str, options: Options) -> u8 {
   // variants are the same ones whether they're for the report, the paper or the key.
   claim if reader.read(text) returns picture and story.read(text, picture) returns wording {
     verdict = solver.solve(picture)
-    made = variants.for_verdict(picture, verdict, options.variants, options.seed)
+    made = variants.for_verdict(picture, verdict, options.variants, options.seed, options.even)
     if io.with_stdout failed _ {
       result == 3
     } else {
@@ -62,7 +63,7 @@ fn respond(text: Str, options: Options) -> u8 {
   picture = reader.read(text) catch e { return report_error(unreadable, "{e}") }
   wording = story.read(text, picture) catch e { return report_error(unreadable, "{e}") }
   verdict = solver.solve(picture)
-  made = variants.for_verdict(picture, verdict, options.variants, options.seed)
+  made = variants.for_verdict(picture, verdict, options.variants, options.seed, options.even)
   output = output_for(picture, wording, verdict, made, options)
   io.with_stdout(add => add(output)) catch e {
     return report_error(output_lost, "the output is incomplete: {e.text()}")

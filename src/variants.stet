@@ -92,7 +92,7 @@ fn check_new_labels(before: [Amount], after: [Amount], held: [Fraction]) -> Bool
   true
 }
 
-fn Variant.of(original: Picture, values: Values) -> Variant {
+fn Variant.of(original: Picture, values: Values, is_even: Bool) -> Variant {
   claim result.is_variant_of(original)
   claim adds_no_alignment(original, result.drawing.pairing)
 
@@ -103,7 +103,12 @@ fn Variant.of(original: Picture, values: Values) -> Variant {
 
   prove every sizes: Values { fits_shape(renumbered, sizes) == fits_shape(original, sizes) }
 
-  drawn = drawing.draw(renumbered, values)
+  drawn = if is_even {
+    drawing.draw_evenly(renumbered, original)
+  } else {
+    drawing.draw(renumbered, values)
+  }
+
   :one_answer(solution) = solve(drawn.picture) else panic("a variant has no single answer")
   if not solution.answer.is_whole() { panic("a variant's answer isn't whole") }
   Variant { renumbered, drawing: drawn, solution }
@@ -126,25 +131,38 @@ type Maker {
 }
 
 // A picture with no single positive answer has none.
-pub fn for_verdict(picture: Picture, verdict: Verdict, count: Size, seed: Int) -> List<Variant> {
+pub fn for_verdict(
+  picture: Picture,
+  verdict: Verdict,
+  count: Size,
+  seed: Int,
+  is_even: Bool = false,
+) -> List<Variant> {
   claim if verdict is :one_answer(solution) {
-    identical(result, make(picture, solution, count, seed))
+    identical(result, make(picture, solution, count, seed, is_even))
   } else {
     result.is_empty()
   }
 
-  if verdict is :one_answer(solution) { make(picture, solution, count, seed) } else { [] }
+  if verdict is :one_answer(solution) { make(picture, solution, count, seed, is_even) } else { [] }
 }
 
-// The same seed gives the same variants. Held labels may leave fewer than `count`.
-pub fn make(picture: Picture, solution: Solution, count: Size, seed: Int) -> List<Variant> {
+// The same seed gives the same variants. Held labels may leave fewer than `count`. They're
+// drawn to scale unless `is_even`.
+pub fn make(
+  picture: Picture,
+  solution: Solution,
+  count: Size,
+  seed: Int,
+  is_even: Bool = false,
+) -> List<Variant> {
   claim result.size == count or (result.size < count and not picture.held.is_empty())
   claim every variant in result { variant.is_variant_of(picture) }
 
   // New numbers never hand a pupil an alignment that the original didn't already force.
   claim every variant in result { adds_no_alignment(picture, variant.drawing.pairing) }
 
-  new_values(picture, solution, count, seed).map(values => Variant.of(picture, values))
+  new_values(picture, solution, count, seed).map(values => Variant.of(picture, values, is_even))
 }
 
 fn new_values(picture: Picture, solution: Solution, count: Size, seed: Int) -> List<Values> {

@@ -131,3 +131,15 @@ test "seeds differ even if no round number fits a held total" {
   answers = [1, 2].map(seed => variants_of(text, 3, seed).map(variant => answer_of(variant)))
   expect answers[0].sorted() != answers[1].sorted()
 }
+
+test "even variants have the same numbers and answers as those to scale" (seed: Int) {
+  original = reader.read(sketch(seed).typed(0))
+  :one_answer(solution) = solve(original) else return
+  [scaled, even] = [false, true].map(is_even => {
+    make(original, solution, 2, seed, is_even).map(variant => {
+      (numbers_in(variant.drawing.text).sorted(), answer_of(variant))
+    })
+  }) else panic("two lists")
+
+  expect even == scaled
+}
