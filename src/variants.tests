@@ -143,3 +143,11 @@ test "even variants have the same numbers and answers as those to scale" (seed: 
 
   expect even == scaled
 }
+
+test "an even drawing tells nothing of the original's numbers either" (seed: Int) {
+  original = reader.read(sketch(seed).typed(0))
+  :one_answer(solution) = solve(original) else return
+  for variant in make(original, solution, 2, seed, is_even: true) {
+    expect variant.drawing.text == drawing.draw_evenly(variant.renumbered, variant.renumbered).text
+  }
+}

@@ -1,6 +1,6 @@
 #!/usr/bin/env python3
 """Gives random pictures a story and some held labels, and has oracle.py's reader and solver judge
-the built program's report, paper and key."""
+the built program's report, paper and key, with and without --even."""
 import itertools
 import os
 import random
@@ -84,11 +84,19 @@ def check_variant(text, held, labels, answer, problem):
     return alone.split("\n\n", 1)[1].split("\n\nCloser to scale\n")[0]
 
 
-def check(text, rng):
+def without_drawings(report):
+    return re.findall(r"^(?:Variant |  Of ).*", report.stdout, flags=re.M), report.stderr
+
+
+def check(text, rng, is_even):
     labels = [label for _, _, label in read(text) if label and label != "?"]
     marked, held = with_holds(text, rng)
     typed = "> Of " + " and ".join(f"{{{label}}}" for label in labels) + ".\n" + marked
     options = ["--seed", str(rng.randrange(1000))]
+    if is_even:
+        scaled = run(typed, *options)
+        options.append("--even")
+        assert without_drawings(run(typed, *options)) == without_drawings(scaled)
     report, paper, key = (run(typed, *options, *form) for form in ([], ["--paper"], ["--key"]))
     plain = run("//\n" + text, "--variants", "0")
     solved, *variants = report.stdout[:-1].split("\n\nVariant ")
@@ -125,7 +133,8 @@ counts = {"no answer": 0, "all found": 0, "enough": 0, "too few": 0}
 for seed in range(int(sys.argv[1]) if len(sys.argv) > 1 else 500):
     for picture in random_picture(random.Random(seed)), crowded_picture(random.Random(seed)):
         try:
-            counts[check(picture, random.Random(seed))] += 1
+            counts[check(picture, random.Random(seed), is_even=False)] += 1
+            check(picture, random.Random(seed), is_even=True)
         except Exception:
             print(f"seed {seed}:\n{picture}")
             raise

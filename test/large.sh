@@ -5,9 +5,11 @@ set -eu
 repeat() { yes "$2" | head -n "$1" | tr -d '\n'; }
 
 expect_answer() {
-  "$PROGRAM" in > out
-  [ "$(head -n 1 out)" = "One answer: ? = $1" ] || { head -n 1 out; exit 1; }
-  [ "$(grep -c '^Variant ' out)" = 3 ]
+  for option in '' --even; do
+    "$PROGRAM" $option in > out
+    [ "$(head -n 1 out)" = "One answer: ? = $1" ] || { head -n 1 out; exit 1; }
+    [ "$(grep -c '^Variant ' out)" = 3 ]
+  done
 }
 
 echo "[$(repeat 999 '#|')# ? #] } 7000" > in
@@ -19,6 +21,16 @@ expect_answer 100
 
 echo "[##|##|# ? #] } $(repeat 2000 9)" > in
 expect_answer "$(repeat 2000 3)"
+
+# With --even, the lower bar has a long way to be drawn in, past many edges.
+echo "[$(repeat 399 '###|')###] } 2800" > in
+echo >> in
+echo "$(repeat 1198 ' ')[$(repeat 99 '===|')= ? =] } 300" >> in
+expect_answer 3
+
+# Every bar's end has to be kept apart from all of the others.
+{ seq 100 | while read -r n; do echo "[$(repeat "$n" ' ')$((n + 100))]"; done; echo '[  ? ]'; } > in
+expect_answer 101
 
 echo '[ 30 | ? ] } 101' > in
 "$PROGRAM" --variants 1000 in > out
