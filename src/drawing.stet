@@ -8,10 +8,12 @@ import ./reader
 import ./scale
 
 // `text` is indented as it is in the report, so what was read back is just what is printed.
+// `columns` has the column that each edge was drawn at, counted from after the names.
 pub type Drawing {
   pub readonly text: Text,
   pub readonly picture: Picture,
   pub readonly pairing: Pairing,
+  pub readonly columns: List<Int>,
 }
   claim reader.read(@text) returns read and identical(read, @picture)
 
@@ -32,6 +34,7 @@ pub fn draw(picture: Picture, values: Values) -> Drawing {
 // `renumbered` is `original` with other numbers, of which only the lengths affect the columns.
 pub fn draw_evenly(renumbered: Picture, original: Picture) -> Drawing {
   claim result.shows(renumbered)
+  claim result.columns == even.columns(original, label_widths(renumbered))
 
   draw_at(renumbered, even.columns(original, label_widths(renumbered)))
 }
@@ -40,21 +43,20 @@ fn scale_columns(picture: Picture, values: Values) -> List<Int> {
   scale.columns(picture, values, min_widths(picture, label_texts(picture)))
 }
 
-fn draw_at(picture: Picture, columns: [Int]) -> Drawing {
-  claim result.shows(picture)
+fn draw_at(picture: Picture, take columns: List<Int>) -> Drawing {
+  claim result.shows(picture) and result.columns == old columns
 
   text = indented(draw_lines(picture, columns))
   read = reader.read(text) catch _ { panic("a drawing can't be read back") }
   pairing =
     likeness.compare(picture, read) else panic("a drawing doesn't say what its picture said")
-  Drawing { text, picture: read, pairing }
+  Drawing { text, picture: read, pairing, columns }
 }
 
 pub fn indented(lines: [Text]) -> Text {
   lines.map(line => if line.is_empty() { "" } else { "  {line}" }).join("\n")
 }
 
-// `columns` has each edge's column, counted from after the names.
 fn draw_lines(picture: Picture, columns: [Int]) -> List<Text> {
   labels = label_texts(picture)
   names = picture.bars.map(bar => if bar.name.is_empty() { 0 } else { display_width(bar.name) + 1 })
@@ -100,7 +102,7 @@ fn label_texts(picture: Picture) -> List<Text> {
   List.filled_by(picture.amounts.size, index => label_text(picture, index))
 }
 
-fn label_widths(picture: Picture) -> List<Int> {
+pub fn label_widths(picture: Picture) -> List<Int> {
   label_texts(picture).map(label => display_width(label))
 }
 

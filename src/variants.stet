@@ -3,11 +3,12 @@
 import big { Integer }
 import random
 import ./drawing { Drawing }
+import ./even
 import ./fraction { Fraction, divide_exactly, gcd }
 import ./holding
-import ./likeness { adds_no_alignment }
+import ./likeness { adds_no_alignment, has_the_same_answers }
 import ./linear { System, Values }
-import ./meaning { fits_shape, value_of }
+import ./meaning { can_be, fits_shape, value_of }
 import ./picture { Amount, Picture }
 import ./solver { Solution, Verdict, is_only_answer, shape_system, solve }
 
@@ -95,6 +96,10 @@ fn check_new_labels(before: [Amount], after: [Amount], held: [Fraction]) -> Bool
 fn Variant.of(original: Picture, values: Values, is_even: Bool) -> Variant {
   claim result.is_variant_of(original)
   claim adds_no_alignment(original, result.drawing.pairing)
+  claim identical(result.renumbered, relabeled(original, values))
+  claim if is_even {
+    result.drawing.columns == even.columns(original, drawing.label_widths(result.renumbered))
+  }
 
   renumbered = relabeled(original, values)
   if not check_new_labels(original.amounts, renumbered.amounts, original.held) {
@@ -162,7 +167,74 @@ pub fn make(
   // New numbers never hand a pupil an alignment that the original didn't already force.
   claim every variant in result { adds_no_alignment(picture, variant.drawing.pairing) }
 
+  // The numbers are chosen with no regard to how they'll be drawn.
+  claim {
+    chosen = new_values(picture, solution, count, seed)
+    result.size == chosen.size and every at, variant in result {
+      identical(variant.renumbered, relabeled(picture, chosen[at]))
+    }
+  }
+
+  // An even variant's columns follow from the original and the lengths of its own labels.
+  claim every variant in result {
+    if is_even {
+      variant.drawing.columns == even.columns(picture, drawing.label_widths(variant.renumbered))
+    }
+  }
+
   new_values(picture, solution, count, seed).map(values => Variant.of(picture, values, is_even))
+}
+
+// Two even variants whose labels are equally long are drawn at the same columns, whatever their
+// numbers and their seeds are.
+pub proof fn even_widths_tell_nothing(
+  picture: Picture,
+  solution: Solution,
+  count: Size,
+  seed: Int,
+  other_seed: Int,
+) {
+  claim every a in make(picture, solution, count, seed, is_even: true) {
+    every b in make(picture, solution, count, other_seed, is_even: true) {
+      if drawing.label_widths(a.renumbered) == drawing.label_widths(b.renumbered) {
+        a.drawing.columns == b.drawing.columns
+      }
+    }
+  }
+}
+
+// Even parts leave as many variants, with the same numbers and the same answers.
+pub proof fn even_changes_no_number(picture: Picture, solution: Solution, count: Size, seed: Int) {
+  claim if make(picture, solution, count, seed, is_even: false) returns scaled
+      and make(picture, solution, count, seed, is_even: true) returns evened {
+    scaled.size == evened.size and every at, variant in scaled {
+      identical(variant.renumbered, evened[at].renumbered)
+        and variant.solution.answer.numerator.value()
+          == evened[at].solution.answer.numerator.value()
+    }
+  }
+
+  prove every a: Variant {
+    every b: Variant {
+      if identical(a.renumbered, b.renumbered) {
+        a.solution.answer.numerator.value() == b.solution.answer.numerator.value()
+      }
+    }
+  } by {
+    numbers_decide_the_answer(a, b)
+  }
+}
+
+proof fn numbers_decide_the_answer(a: Variant, b: Variant) {
+  require identical(a.renumbered, b.renumbered)
+
+  claim a.solution.answer.numerator.value() == b.solution.answer.numerator.value()
+
+  prove can_be(a.drawing.picture, a.solution.answer)
+
+  has_the_same_answers(a.renumbered, a.drawing.picture, a.drawing.pairing, a.solution.answer)
+  has_the_same_answers(b.renumbered, b.drawing.picture, b.drawing.pairing, a.solution.answer)
+  prove can_be(b.drawing.picture, a.solution.answer)
 }
 
 fn new_values(picture: Picture, solution: Solution, count: Size, seed: Int) -> List<Values> {
