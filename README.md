@@ -88,7 +88,7 @@ ends it with 141.
       So ? = a = 9.
 
 `--paper` and `--key` each replace the report, and can't be used together. Give both runs the same
-`--variants` and `--seed`, and their questions are that report's variants. If the picture has no
+`--variants`, `--seed` and `--even`, and their questions are that report's variants. If the picture has no
 single positive answer, they print nothing, put the verdict on standard error, and exit with 1.
 
 **The story** is the lines that begin with `>`, which each variant prints above its drawing. A number
@@ -104,6 +104,26 @@ such as "only 1 of 3 variants could be made", and exit code 0. The search gives 
 1,000 tries that lead nowhere, and altogether after 200,000, which usually takes under a second. That
 is enough to find every variant where one or two numbers change, the labels fix every part, and
 everything lies within a held total of 360 or less. A harder picture may have some that aren't found.
+
+## Even parts
+
+Variants are drawn to scale, so a pupil could measure the answer. With `--even`, a part is 8 columns
+from edge to edge, whatever its amount.
+
+    $ tmp/main --even --paper --variants 1 examples/pens.txt
+    Question 1
+      Mia pays for 4 pens with a $50 note, and gets $14 change.
+      What does a pen cost?
+
+      [## ? ##|#######|#######|#######|  $14  ]  } $50
+
+A part is wider only where the drawing needs it:
+- for a long label, its own or a brace's, with a space on each side and any fill or dash beyond that
+- to reach an edge that it lines up with
+- to keep its edge out of another's column, where lining up would tell the pupil something new.
+
+It applies to the variants in the report and on the paper, and `--key` accepts it too. Their numbers,
+stories and answers are the same as without it, and "Closer to scale" stays to scale.
 
 ## Drawing a picture
 
@@ -157,6 +177,9 @@ cover runs that finish.
 - Once the story has been split into words and numbers in braces, each of those numbers becomes the
   one that the variant's drawing has wherever the original had that label.
 - With nothing held, there are as many variants as were asked for.
+- With `--even`, two variants of a picture whose labels are equally long are given the same column for
+  each edge, even under different seeds. Writing the edges in those columns is only tested.
+- With and without `--even`, there are as many variants, with the same numbers and the same answers.
 - The exit code is 0 or 1 as the verdict has one answer or not, and 3 if the report couldn't be
   written, unless a closed pipe ends the run. A picture or a story that can't be read gets 2, and no
   report.
@@ -189,8 +212,12 @@ proved that these checks can't be skipped, and that they're enough.
 - The advice: which number would settle a picture, and which parts can't be positive.
 - The printed equations and the working, and the names that they give to bars and parts. The working
   is also checked on every run to reach the answer.
-- That a drawing is close to scale, and that variants have whole parts and different answers.
+- That a scale drawing is close to scale, and that variants have whole parts and different answers.
+- That an even part is 8 columns unless it needs more, and that the widths don't depend on the
+  original's numbers either. Where all of the bars are joined by edges that line up, a search finds no
+  narrower way to draw the test pictures. Where they aren't, a part can now and then be a column
+  wider than it would be if a whole bar were moved.
 
 The tests use made-up pictures with hidden answers. test/oracle.py has a second reader and solver,
 which judge the built program's verdicts and compare each of its drawings with the original.
-test/handout.py uses them on stories, held labels, papers and keys.
+test/handout.py uses them on stories, held labels, papers and keys, and test/even.py on even parts.

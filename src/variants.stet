@@ -234,6 +234,8 @@ proof fn numbers_decide_the_answer(a: Variant, b: Variant) {
 
   has_the_same_answers(a.renumbered, a.drawing.picture, a.drawing.pairing, a.solution.answer)
   has_the_same_answers(b.renumbered, b.drawing.picture, b.drawing.pairing, a.solution.answer)
+
+  // So the first answer fits the second drawing, which has only one.
   prove can_be(b.drawing.picture, a.solution.answer)
 }
 
