@@ -154,33 +154,39 @@ This has three totals, and its answer is 10.
 ## How far it can be trusted
 
 Arithmetic is exact, with numbers of any size. src/meaning.stet says what it means for amounts to fit
-a picture, and src/likeness.stet what it means for a drawing to say the same as another. The proofs
-cover runs that finish.
+a picture, and src/likeness.stet what it means for a drawing to say the same as another.
+
+The proofs share two gaps. They're about the picture as the program read it, and much of that reading
+is only tested, so look over the printed equations to see that it read what you meant. And they cover
+only runs that finish: that the program never crashes or hangs is only tested.
 
 **Proved**
-- Every number in the picture is read from a label's own characters. All else between the edges of a
-  part or a brace is spaces, fill or dashes, and adds nothing to its number.
-- Once each line has been split into its parts, braces and totals, widths change nothing: if the same
-  marks line up, the picture is the same. No part or brace is then dropped, no number or fill is made
-  up, and the edges of parts and braces are joined just where they're in one column.
 - If an answer is given, every way to fit the picture gives that answer. So a picture with too little
   information is never answered.
 - If a picture is called contradictory, or said to have no positive answer, then no positive amounts
   fit it.
-- A line of the story adds nothing to the picture. Once the picture is read, which labels are held
-  changes neither whether it has one answer, several or none, nor what the one answer is.
-- The report's first line gives the verdict and its answer, the two answers offered for a doubt are
-  the two that were found to fit, and each variant's heading, in the report or the key, gives that
-  variant's answer. The drawings that are printed are the ones that were checked.
+- Every number in the picture comes from a label that you typed. The spaces, fill or dashes around a
+  label add nothing to its number.
+- Once each line has been split into its parts, braces and totals, widths change nothing, as long as
+  the same marks line up. From there on, no part or brace is dropped, no number or fill is made up,
+  and two edges are read as one just when they're in one column.
+- A line of the story adds nothing to the picture.
+- Which labels are held changes neither whether the picture has one answer, several or none, nor what
+  the one answer is.
+- The report's first line gives the verdict, with its answer. The two answers that are shown for "too
+  little information" are the two that were found to fit.
+- A variant's heading, in the report or the key, gives that variant's answer. The drawings that are
+  printed are the ones that were checked, as below.
 - The report, the paper and the key have the same variants in the same order. A question on the paper
   is its heading, its story and its drawing, and nothing else.
-- Once the story has been split into words and numbers in braces, each of those numbers becomes the
-  one that the variant's drawing has wherever the original had that label.
-- With nothing held, there are as many variants as were asked for.
+- Each number that was found in braces in the story becomes the one that the variant's drawing has in
+  place of that label. No other number in the story is changed to match.
+- With nothing held, an answered picture gets as many variants as were asked for.
 - With `--even`, two variants of a picture whose labels are equally long are given the same column for
-  each edge, even under different seeds. Writing the edges in those columns is only tested.
+  each edge, even under different seeds. Measuring the labels, and writing the edges in those columns,
+  are only tested.
 - With and without `--even`, there are as many variants, with the same numbers and the same answers.
-- The exit code is 0 or 1 as the verdict has one answer or not, and 3 if the report couldn't be
+- The exit code is 0 for one answer and 1 for any other verdict, or 3 if the report couldn't be
   written, unless a closed pipe ends the run. A picture or a story that can't be read gets 2, and no
   report.
 
@@ -189,13 +195,14 @@ proved that these checks can't be skipped, and that they're enough.
 - An answer comes with amounts that are all positive and fit every label, fill, edge and brace.
 - "Too little information" comes with two ways to fit the picture that give different answers.
 - The scale drawing, when it's read back, has the original's bars, names, parts, fills, labels, braces
-  and totals, with the `?` in the same place. Edges that lined up still do, and no others do unless
-  they would meet whatever the numbers were. So it allows just the answers that the original does.
-- The same goes for each variant, except that every number is new unless it's held, and a held one
-  never is. Two of its labels are equal just where the original's were.
+  and totals, with the `?` in the same place. Edges that lined up still do. No others do, unless they
+  would meet in every variant too. So the drawing allows just the answers that the original does.
+- Each variant's drawing matches the original in the same way, apart from its numbers. Every number is
+  new, except that a held one stays. Two labels are equal just where the original's were.
 - Each variant's drawing has just one answer, which is positive and whole and satisfies all of its
   braces.
-- Each answer above, and each label in a drawing, reads back as the same number and unit.
+- Each answer in a verdict or a heading, and each label in a drawing, reads back as the number and unit
+  that were meant.
 
 **Only tested**
 - Splitting a line: whether it's a comment or part of the story, which column each character is in,
@@ -208,15 +215,16 @@ proved that these checks can't be skipped, and that they're enough.
 - Which number a label's characters stand for, that mixed units are refused, that no total is left
   out, which bars a total counts, and which amount has the `?`. The checks above read back with this
   same reader, so they would share its mistakes.
-- That every picture gets a verdict, that every answered one gets its drawings, and that no other does.
+- That every picture gets a verdict, that every answered one gets its drawings, with or without
+  `--even`, and that no other does.
 - The advice: which number would settle a picture, and which parts can't be positive.
 - The printed equations and the working, and the names that they give to bars and parts. The working
   is also checked on every run to reach the answer.
 - That a scale drawing is close to scale, and that variants have whole parts and different answers.
 - That an even part is 8 columns unless it needs more, and that the widths don't depend on the
   original's numbers either. Where all of the bars are joined by edges that line up, a search finds no
-  narrower way to draw the test pictures. Where they aren't, a part can now and then be a column
-  wider than it would be if a whole bar were moved.
+  narrower way to draw the test pictures, but REVIEWS.md has a picture that could be narrower. Where
+  they aren't joined, a part can now and then be a few columns wider than it needs to be.
 
 The tests use made-up pictures with hidden answers. test/oracle.py has a second reader and solver,
 which judge the built program's verdicts and compare each of its drawings with the original.
