@@ -70,3 +70,74 @@ Each of these follows README.md or NOTES.md, and exits with 0.
 4. **Should "only 1 of 3 variants could be made" say when the search gave up?** It reads as if there
    are no more, though another seed may find some. That happened for 5 of about 13,000 answered
    pictures with held labels. The four that I looked at had 3 bars or more, and 7 labels or more.
+
+## 2027-01-09, a second look
+One bug, in how a variant looks to a pupil. No wrong verdict, advice or exit code was found, and no
+crash. The bug and the four questions above still stand, and weren't tried again.
+
+**Tried**
+- 40,000 random pictures, of which about 30,000 have no single answer. Other code checked the advice:
+  which numbers would settle it, what an amount "would have to be", which amounts can't all be
+  positive, and that a contradiction ends at a false line.
+- 2,000 crowded pictures of up to 30 bars, some held, open or contradictory. None took 2 seconds.
+  100,000 variants take 2 minutes and 456 MB.
+- About 8,500 answered pictures, for the size of their variants' numbers, the width of their papers
+  and the effect of another seed.
+- About 20 problems typed as a teacher might, with other notations, and papers read as a pupil would.
+- Names in Indian, South-East Asian and right-to-left scripts, whose columns agree with the C
+  library's, and unusual spaces after a story's `>`.
+- A named pipe, input that pauses, closed input, odd file names, and a full or closed standard error.
+
+### Bug: an arrow can be drawn exactly over a part that it doesn't equal
+With `--even --paper`:
+
+    Ann [ 60 kg ]<-------- ? -------->
+    Ben [      150 kg      |  20 kg  ]
+
+It prints this as Question 1, and Question 3 has the same columns:
+
+    Ann [ 80 kg ]<-- ? -->
+    Ben [ 200 kg | 30 kg ]
+
+The arrow's two tips are in the columns of the two edges of the 30 kg part. So a pupil can fairly
+answer 30 kg, where the key has 150 kg. The `<` should be clear of Ben's `|`, as it was in the
+original. README.md says that an edge is kept out of another's column "where lining up would tell the
+pupil something new", and rule 6 in NOTES.md says that a redrawing says no more than the original.
+
+The program reads its drawing back as 150 kg, by the rule that an arrow which touches a bar starts
+from that bar's end. But nothing on the paper tells a pupil that rule. Move the arrow down to a line
+of its own, in the same columns, and the program answers 30 kg too.
+
+It happens without `--even` as well. With `--paper`, the picture on the left gives the one on the
+right, shortened here, whose arrow lies exactly over the 29 though its answer is 28:
+
+    Ann [ 30 ]<------ ? ------>        Ann [    39    ]<--- ? --->
+    Ben [     31     |   20   ]        Ben [    38     |   29    ]
+
+Of 4,638 random answered pictures with an arrow that touches a bar, the first variant had its `<`
+newly in another edge's column in 253 with `--even`, and in 58 without.
+
+### For the owner to decide
+1. **Should another seed avoid the first one's questions?** `--help` says that it "gives other
+   variants", but with small numbers a second paper can be the first one again, with no warning. For
+   examples/pens.txt, seeds 1 and 2 give the same three questions in another order, though there are
+   11 to choose from. For `[#|#|#|# ? #] } 8`, with nothing held, 39 of the first 40 seeds give the
+   answers 3, 4 and 5.
+2. **Should a paper's width have a limit, or a warning?** NOTES.md lets a scale drawing grow, and an
+   ordinary problem can outgrow any page. With `--paper`, `[# $15 #|#|#|#|#|#| ? ] } $2000` gives
+   lines of 285 to 341 columns, and a line that wraps loses its alignments. `--even` avoids it.
+3. **Should characters that look like `|` be refused as fills?** The box-drawing `│` is a fill, so
+   each of these bars is one part, and they're equal. It prints "One answer: ? = 25". With `|` in
+   its place, the picture has too little information.
+
+       Ann [    │    │    ] }
+       Ben [    │    ]      } 50
+           <--- ? --->
+
+4. **Should fractions stay fractions in a variant?** Every part becomes whole, as NOTES.md says, which
+   can make nonsense of a story. `> Al has {3/4} of a cake, and eats {1/4}.` over `[ 1/4 | ? ] } 3/4`
+   prints "Al has 5 of a cake, and eats 2." A fraction can't be held, so `!` is no way out. Prices
+   grow in the same way: `[ $0.05 | $3.20 | ? ] } $20` becomes $2 and $85 out of $479.
+5. **Should the advice suggest a total?** For `Ann [ 12 | ? ]`, where the teacher has just forgotten
+   it, the report says "One more number on what is drawn wouldn't be enough." That counts only the
+   parts, braces and totals that are there, but it reads as if `} 30` wouldn't settle it, and it does.
