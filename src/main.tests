@@ -466,3 +466,13 @@ test "--even gives no paper for a picture with too little information" with scen
     expect result.exit_code == 1 and result.stdout == "" and result.stderr.contains("information")
   })
 }
+
+test "dividers that only look like | don't get an answer" with scenarios {
+  with_tool(() => {
+    input = ["Ann [    │    │    ] }", "Ben [    │    ]      } 50", "    <--- ? --->"].join("\n")
+    advice = "│ doesn't divide a bar, so type |"
+    expect run_command("", input: input)
+      == CommandResult { exit_code: 2, stderr: "barmodel: line 1, column 10: {advice}\n" }
+    expect refusal(input.replace("│", "|"))[0] == "No answer: too little information."
+  })
+}
