@@ -204,3 +204,23 @@ test "only a whole number can be held" {
   label = each("2.5!", "?!", "3/4!", "? kg!")
   expect complaint("[ 1 | {label} ]") == "line 1, column 7: only a whole number can be held by !"
 }
+
+test "a character that looks like | is pointed to, wherever it is in a part" {
+  stroke = each(0..16)
+  mark = each("", "\u{fe0e}", "\u{332}")
+  divider = "{"│┃║┆┇┊┋╎╏▏▕¦｜∣‖ǀ".char_list()[stroke]}{mark}"
+  sides = ["", "  ", "##", " 5", " ? ", "小", "# 5 #"]
+  for before in sides {
+    for after in sides.flat_map(side => ["{side}", "{side}{divider}"]) {
+      column = unicode.display_width("Ann [ 1 |{before}") + 1
+      advice = complaint("//\nAnn [ 1 |{before}{divider}{after}| ? ]")
+      expect advice.starts_with("line 2, column {column}: ") and advice.ends_with("type |")
+    }
+  }
+}
+
+test "other lines are still fills, and a name may have an upright one" {
+  fill = each("═", "─", "█", "/", "l", "I", "!")
+  drawn = read("Ann │ [{fill}{fill}|{fill} ? {fill}]")
+  expect drawn.bars[0].name == "Ann │" and drawn.amounts.all(it => it.fill == "{fill}")
+}
