@@ -132,7 +132,8 @@ Use a fixed-width font and spaces. How wide you draw something never matters.
 - **A bar** is `[...|...|...]`, one to a line, with a name before it if you like.
 - **A part** is blank, or has a fill `[####]`, a label `[ 12 ]`, or a label with its fill on both
   sides `[## 12 ##]`. Parts with the same fill are equal, and blank parts needn't be. A fill can be
-  nearly any character other than a digit, `?`, `|`, `[` and `]`.
+  nearly any character other than a digit, `?`, `|`, `[` and `]`. A part that holds any of
+  `│┃║┆┇┊┋╎╏▏▕¦｜∣‖ǀ` is refused, since they only look like the divider `|`.
 - **Edges in the same column** are at the same place, anywhere in the picture. So start bars in one
   column to compare them, and keep edges apart unless you mean them to line up. The equations list
   each alignment that says something.
@@ -207,7 +208,8 @@ proved that these checks can't be skipped, and that they're enough.
 **Only tested**
 - Splitting a line: whether it's a comment or part of the story, which column each character is in,
   where its bars, braces and totals are, and which fill a part has. So it's only tested that widths,
-  and characters that can't be seen, change nothing in this first step.
+  and characters that can't be seen, change nothing in this first step, and that a look-alike of `|`
+  is refused.
 - Which labels a `!` holds, and that it changes nothing else in the picture or the working.
 - Splitting the story, which stories are refused, and how its lines and numbers are written out.
 - That the key's working is what the question's drawing gets alone, and all that goes to standard error.

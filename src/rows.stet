@@ -215,6 +215,10 @@ fn read_part(line: Int, drawn: [Cell], left: Size, right: Size) -> Piece {
 
   var part = Piece { from: drawn[left].column, to: drawn[right].column }
   between = drawn[left + 1..right]
+  if between.first_where(cell => looks_like_divider(cell.text)) is some(cell) {
+    fail mistake(line, cell, "{cell.text} doesn't divide a bar, so type |")
+  }
+
   inside = trim(between, " ")
   spec start = cells.leading(between, " ")
   first = inside.first() else return part
@@ -239,6 +243,13 @@ fn read_part(line: Int, drawn: [Cell], left: Size, right: Size) -> Piece {
 }
 
 const part_advice = "a part holds a fill, a label or both, as in [####], [ 12 ] and [## ? ##]"
+
+const divider_lookalikes = "│┃║┆┇┊┋╎╏▏▕¦｜∣‖ǀ"
+
+// As a fill, one of these would make a single part of what a person sees as several.
+fn looks_like_divider(text: Str) -> Bool {
+  not text.is_ascii() and text.char_list().any(c => divider_lookalikes.contains("{c}"))
+}
 
 fn can_fill(text: Str) -> Bool {
   // A few characters, such as half of a flag, join up when they're repeated, and can't be redrawn.
