@@ -35,6 +35,12 @@ test "edges that the fills make equal are lined up, and braces share a line if t
     ].join("\n")
 }
 
+test "an edge isn't drawn under an arrow's tip, even if it was typed there" {
+  [top, bottom] = redrawn(["[ 20 ]<--?-->", "[ 5|15| 12  ]"]).lines() else panic("two lines")
+  tip = top.find('<') else panic("there's an arrow")
+  expect top[tip - 1] == ']' and bottom[tip] == ' '
+}
+
 test "totals pass bars by, and share a column if they're apart" {
   lines = ["A [##]   } 10  }", "               }", "B [===]  } 20  :", "C [ ?  ]       } 40"]
   expect redrawn(lines)

@@ -476,3 +476,14 @@ test "dividers that only look like | don't get an answer" with scenarios {
     expect refusal(input.replace("│", "|"))[0] == "No answer: too little information."
   })
 }
+
+test "an even arrow doesn't lie exactly over a part that it doesn't equal" with scenarios {
+  with_tool(() => {
+    input = "Ann [ 60 kg ]<------ ? ------>\nBen [    150 kg    |  20 kg  ]\n"
+    expect run_command("--even --paper --variants 1", input: input) == printed("""
+      Question 1
+        Ann [ 80 kg ]<-- ? --->
+        Ben [ 200 kg  | 30 kg ]
+      """)
+  })
+}
