@@ -3,6 +3,7 @@ import unicode { display_width }
 import ./even
 import ./likeness { Pairing, says_the_same }
 import ./linear { Values }
+import ./looks
 import ./picture { Amount, Bar, Picture }
 import ./reader
 import ./scale
@@ -16,6 +17,7 @@ pub type Drawing {
   pub readonly columns: List<Int>,
 }
   claim reader.read(@text) returns read and identical(read, @picture)
+  claim reader.read_rows(@text) returns lines and looks.arrows_are_clear(lines)
 
 pub spec fn Drawing.shows(self, original: Picture) -> Bool {
   says_the_same(original, @picture, @pairing)

@@ -34,7 +34,7 @@ pub proof fn widths_change_nothing(before: [Row], after: [Row], moves: Map<Int, 
   alignment.widths_are_gone(before, after, moves)
 }
 
-fn read_rows(text: Str) -> List<Row> {
+pub fn read_rows(text: Str) -> List<Row> {
   // Every line is read, and gives its own row.
   claim if succeeds {
     typed = text.trim_prefix("\u{feff}").lines()

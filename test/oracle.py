@@ -93,9 +93,16 @@ def must_meet(amounts, a, b):
     return not is_possible(zeros, [{a: 1, b: -1}])
 
 
+def arrows_are_clear(drawing):
+    """Is the < of each arrow that touches a bar in a column that has no edge?"""
+    edges = {column for size, _, _ in read_apart(drawing)[0] for column in size}
+    tips = {found.end() - 1 for line in drawing.split("\n") for found in re.finditer("]<", line)}
+    return not edges & tips
+
+
 def is_same_problem(text, drawing, keeps_numbers, held=()):
     (pieces, totals), (new_pieces, new_totals) = read_apart(text), read_apart(drawing)
-    if len(pieces) != len(new_pieces):
+    if len(pieces) != len(new_pieces) or not arrows_are_clear(drawing):
         return False
     moves = {pair for old, new in zip(pieces, new_pieces) for pair in zip(old[0], new[0])}
     for (a, moved_a), (b, moved_b) in itertools.combinations(moves, 2):
