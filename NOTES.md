@@ -31,6 +31,7 @@ The ticket on `--even` left these open, so they were decided here.
 12. With `--even`, widths tell nothing of the amounts: two variants of a picture have their edges in
     the same columns whenever their labels are equally long.
 13. `--even` changes no verdict, number, story, answer or exit code, and no variant is lost by it.
+14. The `<` of an arrow that touches its bar is never drawn in an edge's column.
 
 ## Other rules that a user would notice
 - A picture whose answer is 3.5 or 10/3 is answered, with a remark that it isn't whole.
@@ -63,7 +64,8 @@ The ticket on `--even` left these open, so they were decided here.
 - A drawing drops comments, commas in numbers and a unit on the `?`.
 - A drawing lines up edges that the original didn't only where fills, or a label that is used twice,
   put them in one place whatever the numbers are. Edges that meet only because of the numbers, even
-  held ones, are drawn a column apart, so as not to give a pupil a new fact.
+  held ones, are drawn a column apart, so as not to give a pupil a new fact. It's two columns if a
+  touching arrow's `<` is between them.
 - With `--even`, edges that would meet only because parts are 8 wide are a column apart too. Which one
   moves never depends on the numbers, so the smaller amount may be the wider. No part is widened just
   to line up edges that the original didn't.

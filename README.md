@@ -120,7 +120,8 @@ from edge to edge, whatever its amount.
 A part is wider only where the drawing needs it:
 - for a long label, its own or a brace's, with a space on each side and any fill or dash beyond that
 - to reach an edge that it lines up with
-- to keep its edge out of another's column, where lining up would tell the pupil something new.
+- to keep its edge out of another's column, where lining up would tell the pupil something new, or
+  from under the `<` of an arrow that touches a bar.
 
 It applies to the variants in the report and on the paper, and `--key` accepts it too. Their numbers,
 stories and answers are the same as without it, and "Closer to scale" stays to scale.
@@ -139,7 +140,7 @@ Use a fixed-width font and spaces. How wide you draw something never matters.
   each alignment that says something.
 - **A brace** is `{--- 12 ---}` or `<--- 12 --->`, with each end in the column of some bar's edge.
   `{-- 5 --|-- 7 --}` is two braces. One that touches the end of a bar, as in `[####]<-- 12 -->`,
-  starts from that end.
+  starts from that end, even if its `<` is in another edge's column. The program never draws it so.
 - **A total** is an unbroken column of `}` to the right of the bars that it adds up, with a label
   after one of them. Write `:` in place of `}` to pass a bar by.
 - **A label** is `12`, `1,200`, `2.5` or `3/4`, or the picture's one `?`. It may have a unit, as in
@@ -198,6 +199,7 @@ proved that these checks can't be skipped, and that they're enough.
 - The scale drawing, when it's read back, has the original's bars, names, parts, fills, labels, braces
   and totals, with the `?` in the same place. Edges that lined up still do. No others do, unless they
   would meet in every variant too. So the drawing allows just the answers that the original does.
+- No drawing has an edge in the column of the `<` of an arrow that touches its bar.
 - Each variant's drawing matches the original in the same way, apart from its numbers. Every number is
   new, except that a held one stays. Two labels are equal just where the original's were.
 - Each variant's drawing has just one answer, which is positive and whole and satisfies all of its

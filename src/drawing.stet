@@ -49,7 +49,9 @@ fn draw_at(picture: Picture, take columns: List<Int>) -> Drawing {
   claim result.shows(picture) and result.columns == old columns
 
   text = indented(draw_lines(picture, columns))
-  read = reader.read(text) catch _ { panic("a drawing can't be read back") }
+  lines = reader.read_rows(text) catch _ { panic("a drawing can't be read back") }
+  if not looks.arrows_are_clear(lines) { panic("an edge is drawn under an arrow's tip") }
+  read = reader.from_rows(lines) catch _ { panic("a drawing can't be read back") }
   pairing =
     likeness.compare(picture, read) else panic("a drawing doesn't say what its picture said")
   Drawing { text, picture: read, pairing, columns }

@@ -13,8 +13,17 @@ const part_width = 8
 // A part or a brace.
 data Stretch { from: Edge, to: Edge, min_width: Int, is_part: Bool, is_filled: Bool }
 
-// `leaving` and `arriving` have the stretches that begin and end at each edge.
-type Frame { shape: System, leaving: List<List<Stretch>>, arriving: List<List<Stretch>> }
+// `leaving` and `arriving` have the stretches that begin and end at each edge. `arrow_ends` has the
+// ends of the bars that an arrow may touch, with its < in the next column.
+type Frame {
+  shape: System,
+  leaving: List<List<Stretch>>,
+  arriving: List<List<Stretch>>,
+  arrow_ends: Set<Edge> = Set(),
+}
+
+// The edges that have been put in each column.
+type Taken = Map<Int, List<Edge>>
 
 // Returns each edge's column, from 0. `label_widths` has 0 for an amount with no label.
 pub fn columns(picture: Picture, label_widths: [Int]) -> List<Int> {
@@ -41,6 +50,10 @@ fn Frame.new(picture: Picture, label_widths: [Int]) -> Frame {
     frame.arriving[span.to].push(stretch)
   }
 
+  for gap in picture.bars.filter_map(bar => picture.gap_after(bar)) {
+    if frame.must_meet(gap.from, gap.to) { frame.arrow_ends.add(gap.from) }
+  }
+
   frame
 }
 
@@ -61,15 +74,23 @@ fn Frame.must_meet(self, a: Edge, b: Edge) -> Bool {
   @shape.implies(distance_terms(Span { from: a, to: b }))
 }
 
+// Returns an edge that is in the way: one that this would newly line up with, or else one of the
+// two would be under the other's arrow.
+fn Frame.obstacle(self, edge: Edge, column: Int, taken: Taken) -> Edge? {
+  if taken.get(column) is some(others) and not @must_meet(others[0], edge) { return others[0] }
+  if @arrow_ends.has(edge) and taken.get(column + 1) is some(others) { return others[0] }
+  try (try taken.get(column - 1)).first_where(other => @arrow_ends.has(other))
+}
+
 // Puts each edge in the first column that leaves room for what ends there, and lines up nothing
 // new.
 fn Frame.packed(self) -> List<Int> {
-  var layout = List.filled(@leaving.size, 0), taken = Map<Int, Edge>()
+  var layout = List.filled(@leaving.size, 0), taken: Taken = Map()
   for edge in @placing_order() {
     var column = @first_column(edge, layout)
-    while taken.get(column) is some(other) and not @must_meet(other, edge) { column += 1 }
+    while @obstacle(edge, column, taken) is not none { column += 1 }
     layout[edge] = column
-    taken[column] = edge
+    taken.get_or_insert(column, []).push(edge)
   }
 
   layout
@@ -155,10 +176,10 @@ fn Frame.followers(self, first: Edge, distance: Int, layout: [Int]) -> Set<Edge>
 }
 
 fn Frame.adds_alignment(self, layout: [Int]) -> Bool {
-  var taken = Map<Int, Edge>()
+  var taken: Taken = Map()
   for edge, column in layout {
-    first = taken.get_or_insert(column, edge)
-    if first != edge and not @must_meet(first, edge) { return true }
+    if @obstacle(edge, column, taken) is not none { return true }
+    taken.get_or_insert(column, []).push(edge)
   }
 
   false

@@ -39,6 +39,15 @@ test "edges that must meet needn't be kept apart, and aren't brought together" {
   expect redrawn(["[#1000#|?]", "[#]"]) == ["[# 1000 #|   ?   ]", "[#######]"]
 }
 
+test "an edge is kept from under an arrow's tip, or the arrow's bar is pushed past it" {
+  expect redrawn(["[5]<---?->", "[123456|9]"]) == ["[   5   ]<-- ? --->", "[ 123456  |   9   ]"]
+  expect redrawn(["[1|2|3|4 ]", "[ 7|9    ]", "[   5]<-?>"]) == [
+    "[   1   |   2   |   3   |   4   ]",
+    "[   7    |          9           ]",
+    "[    5    ]<-------- ? --------->",
+  ]
+}
+
 test "the edge that is pushed aside has room to spare, or else isn't a fill's" {
   expect redrawn(["[ 9|? ]", "[1|2|3]"])
     == ["[   9    |      ?       ]", "[   1   |   2   |   3   ]"]

@@ -38,6 +38,13 @@ pub fn Picture.bar_on(self, line: Int) -> Bar? { try @bars.first_where(bar => ba
 // lines.
 pub fn Picture.bar_number(self, line: Int) -> Int? { @bars.find_where(bar => bar.line == line) }
 
+// Returns the gap from the bar's end to the first brace on its line. If both are drawn in one
+// column, that brace is an arrow that touches the bar, with its < in the next column.
+pub fn Picture.gap_after(self, bar: Bar) -> Span? {
+  brace = try @amounts.first_where(amount => amount.line == bar.line and amount.place is :brace(_))
+  Span { from: bar.span.to, to: (try brace.span()).from }
+}
+
 // A total has no single span.
 pub fn Amount.span(self) -> Span? {
   match @place {

@@ -50,7 +50,7 @@ pub fn read_rows(text: Str) -> List<Row> {
 
 pub fn lines_of(text: Str) -> List<Str> { text.trim_prefix("\u{feff}").lines() }
 
-fn from_rows(lines: [Row]) -> Picture {
+pub fn from_rows(lines: [Row]) -> Picture {
   assemble(alignment.without_widths(lines)) catch e {
     (line, index) = e.at else fail e
     fail Mistake { ..e, at: (line, alignment.columns_of(lines)[index]) }

@@ -17,8 +17,15 @@ const tolerance = 0.1
 // A part or a brace. `share` is its size as a fraction of the whole picture's width.
 data Stretch { from: Edge, share: F64, min_width: Int, is_part: Bool, fill: Text? }
 
-// The edges that share a column, and the stretches that end there.
-data Stop { edges: List<Edge>, position: Integer, share: F64, arrivals: List<Stretch> }
+// The edges that share a column, and the stretches that end there. If an arrow touches a bar here,
+// the next column has its <.
+data Stop {
+  edges: List<Edge>,
+  position: Integer,
+  share: F64,
+  arrivals: List<Stretch>,
+  has_arrow: Bool = false,
+}
 
 // Returns each edge's column, from 0. `min_widths` has the columns that each amount needs.
 pub fn columns(picture: Picture, values: Values, min_widths: [Int]) -> List<Int> {
@@ -82,6 +89,10 @@ fn find_stops(picture: Picture, values: Values, min_widths: [Int]) -> List<Stop>
     })
   }
 
+  for gap in picture.bars.filter_map(bar => picture.gap_after(bar)) {
+    if stop_of[gap.from] == stop_of[gap.to] { stops[stop_of[gap.from]].has_arrow = true }
+  }
+
   // Of two stops in one place, the second is pushed aside, and that had better not be a fill's.
   stops.sort_by(stop => stop.arrivals.all(stretch => stretch.fill is none))
   stops.sort_with((a, b) => a.position.compare(b.position) < 0)
@@ -107,7 +118,7 @@ fn lay_out(stops: [Stop], edge_count: Size, width: Int) -> List<Int> {
     }
 
     for edge in stop.edges { layout[edge] = column }
-    first_free = column + 1
+    first_free = column + if stop.has_arrow { 2 } else { 1 }
   }
 
   layout

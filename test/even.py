@@ -22,9 +22,9 @@ PIECES = r"\[.*\]|<.*?>|\{.*?\}"
 
 
 def stretches(text, drawing):
-    """Returns (left, right, is_part, least width, drawn width) for each part and brace. Edges go by
-    their columns in `text`."""
-    found = []
+    """Returns (left, right, is_part, least width, drawn width) for each part and brace, and the edges
+    at which an arrow touches a bar. Edges go by their columns in `text`."""
+    found, arrow_ends = [], set()
     openers = [drawn[0][0] for drawn in re.finditer(PIECES, text) for _ in drawn[0].split("|")]
     touching = [
         at == 0 and line[drawn.start() - 1] == "]"
@@ -37,7 +37,9 @@ def stretches(text, drawing):
         spaced = len(f"| {label or ''} ")
         least = max(8, spaced + 2 * bool(fill)) if opener == "[" else spaced + 2 + touches
         found.append((left, right, opener == "[", least, end - start))
-    return found
+        if touches:
+            arrow_ends.add(left)
+    return found, arrow_ends
 
 
 def joined_edges(found):
@@ -50,12 +52,14 @@ def joined_edges(found):
     return edges
 
 
-def can_be_narrower(text, found, edges):
-    """Could some part be narrower, with none wider and nothing new lined up?"""
+def can_be_narrower(text, found, arrow_ends, edges):
+    """Could some part be narrower, with none wider and nothing new lined up, even with an arrow?"""
     amounts = read(text)
     may_share = functools.cache(lambda a, b: must_meet(amounts, a, b) and must_meet(amounts, b, a))
 
     def search(columns):
+        if any(columns[end] + 1 in columns.values() for end in arrow_ends if end in columns):
+            return False
         narrower = False
         for left, right, is_part, least, drawn in found:
             if left in columns and right in columns:
@@ -110,11 +114,11 @@ def check(text):
         shape = re.sub(r"\d", "0", drawing)
         assert shapes.setdefault(lengths, shape) == shape
 
-        found = stretches(text, drawing)
+        found, arrow_ends = stretches(text, drawing)
         assert all(drawn >= least for _, _, _, least, drawn in found)
         edges = joined_edges(found)
         is_joined = all(left in edges for left, *_ in found)
-        assert not (is_joined and can_be_narrower(text, found, edges))
+        assert not (is_joined and can_be_narrower(text, found, arrow_ends, edges))
     return "joined" if is_joined else "apart"
 
 
