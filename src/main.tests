@@ -487,3 +487,33 @@ test "an even arrow doesn't lie exactly over a part that it doesn't equal" with 
       """)
   })
 }
+
+test "a label that the story spells another way doesn't go stale" with scenarios {
+  with_tool(() => {
+    (input, complaint) = each(
+      (
+        "> A rope is \{3} m long. Al cuts off 1 1/2 m.\n[ 1.5 m | ? ] } 3 m\n",
+        "column 37: 1 1/2 is a label, which a variant changes, so write \{1.5} or spell it out",
+      ),
+      (
+        "> Sam had $1 200 and spent $\{50}.\n[ $50 | ? ] } $1200\n",
+        "column 12: 1 200 is a label, which a variant changes, so write \{1200} or spell it out",
+      ),
+    )
+
+    expect run_command("--paper", input: input)
+      == CommandResult { exit_code: 2, stderr: "barmodel: line 1, {complaint}\n" }
+  })
+}
+
+test "such a spelling is printed as typed if it's held, or is no label" with scenarios {
+  with_tool(() => {
+    input = "> Sam had $1 200 and spent $\{50} in 1½ hours.\n[ $50 | ? ] } $1200!\n"
+    expect run_command("--even --paper --variants 1", input: input) == printed("""
+      Question 1
+        Sam had $1 200 and spent $44 in 1½ hours.
+
+        [  $44  |   ?   ]  } $1200
+      """)
+  })
+}
