@@ -48,6 +48,9 @@ The ticket on `--even` left these open, so they were decided here.
   is refused even if no variant would be printed, but a mistake in the picture is reported first.
 - Only 0 to 9 are digits in a story, and only one `,` `.` or `/` joins two of them, so `12...30` is two
   numbers. `12,30` is one run that equals no label, and is printed as typed.
+- Thousands with spaces are taken whole, as those with commas are, so `1 200 000` isn't 1200. In a
+  mixed number the whole and the fraction also count by themselves, so `1½` is refused if a label is
+  0.5. The space in either may be of any kind, but not a tab.
 - A story's braces can't have spaces in them, so `{ 12 }` is refused. A `>` with no words prints an
   empty line, with no indent.
 - A label is whole, and so can be held, by its value: `$50.00!` can be. `12 !` and `12! kg` are refused.

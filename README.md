@@ -96,6 +96,16 @@ in braces stands for the labels of that value, and becomes their number in the v
 outside, as in `${18}`. Braces that are unmatched or hold anything else are refused. So is a label's
 number outside braces, unless it's held, since it would go stale: brace it, or spell it out.
 
+Outside braces, a number is looked for as a label spells it, and in these forms, whose runs of digits
+also count by themselves:
+- a mixed number: `1 1/2`, `1½` or `1 ½`
+- a fraction character, such as `½`
+- a leading point, as in `.5` or `$.50`, unless it follows a letter, a digit or a point
+- thousands set off by single spaces, breaking or not: `1 200`.
+
+Braces take none of those forms, so write `{1.5}` or `{1200}`. Nothing else is looked for, such as the
+answer or a number in a bar's name, so see for yourself that those won't go stale.
+
 **A held label** has `!` straight after it, as in `100%!` or `[## 12! ##]`. It keeps its number in
 every variant, as do the labels that equal it. Only a whole number can be held, and `[!25!]` is a fill.
 

@@ -4,6 +4,7 @@ import unicode
 import ./cells { Mistake }
 import ./fraction { Fraction }
 import ./labels
+import ./numerals
 import ./picture { Picture }
 import ./reader
 import ./rows
@@ -34,6 +35,10 @@ fn read_line(line: Int, text: Str, picture: Picture) -> List<Phrase> {
       fail Mistake { ..e, at: (line, column_after(text[..at])) }
     }
 
+    if phrase is :words(typed) and find_stale(typed, picture) is some((offset, message)) {
+      fail Mistake { at: (line, column_after(text[..at + offset])), message }
+    }
+
     phrases.push(phrase)
     at += size
   }
@@ -44,9 +49,7 @@ fn read_line(line: Int, text: Str, picture: Picture) -> List<Phrase> {
 // Unlike a bar's line, the story's may have a tab, which has no width of its own.
 fn column_after(text: Str) -> Int { unicode.display_width(text.replace("\t", " ")) + 1 }
 
-const digits = ascii_set("0123456789")
-const digits_and_braces = ascii_set("0123456789\{}")
-const separators = ascii_set(",./")
+const braces = ascii_set("\{}")
 
 // Returns what `text` begins with, and how many bytes that takes up.
 fn read_phrase(text: Str, picture: Picture) -> (Phrase, Int) {
@@ -65,16 +68,8 @@ fn read_phrase(text: Str, picture: Picture) -> (Phrase, Int) {
       number = label_for(text[1..close], picture) else fail refusal(brace_advice)
       (:number(number), close + 1)
     }
-    '0'..='9' => {
-      run = text[..run_size(text)]
-      if label_for(run, picture) is some(number) and not picture.holds(number) {
-        fail refusal("{run} is a label, which a variant changes, so write \{{run}} or spell it out")
-      }
-
-      (:words(run), run.size)
-    }
     else => {
-      size = text.find_in(digits_and_braces) else text.size
+      size = text.find_in(braces) else text.size
       (:words(text[..size]), size)
     }
   }
@@ -84,20 +79,32 @@ const brace_advice = "braces in the story hold only a label's number, with any u
 
 fn refusal(message: Str) -> Mistake { Mistake { at: none, message } }
 
-// Measures the digits at the start, with any separators that are between two of them.
-fn run_size(text: Str) -> Int {
-  var end = text.skip(0, digits)
-  while end + 1 < text.size and separators.has(text[end]) and digits.has(text[end + 1]) {
-    end = text.skip(end + 1, digits)
+// Returns where the words first have the number of a label that isn't held, and what to do.
+fn find_stale(words: Str, picture: Picture) -> (Int, Text)? {
+  numeral = try numerals.all_in(words)
+    .first_where(it => { is_label(it.value, picture) and not picture.holds(it.value) })
+
+  typed = "{words[numeral.from..numeral.to]}"
+  braced = if labels.read_number(typed) is none {
+    picture.notation.number(numeral.value)
+  } else {
+    typed
   }
 
-  end
+  (
+    numeral.from,
+    "{typed} is a label, which a variant changes, so write \{{braced}} or spell it out",
+  )
 }
 
 // Returns the number that is written, if some label has it.
 fn label_for(written: Str, picture: Picture) -> Fraction? {
   number = try labels.read_number(written)
-  if picture.amounts.any(amount => amount.number == number) { number } else { none }
+  if is_label(number, picture) { number } else { none }
+}
+
+fn is_label(number: Fraction, picture: Picture) -> Bool {
+  picture.amounts.any(amount => amount.number == number)
 }
 
 // Returns the lines with the numbers of a variant of `original`.
