@@ -517,3 +517,40 @@ test "such a spelling is printed as typed if it's held, or is no label" with sce
       """)
   })
 }
+
+test "Ben still has fewer in every question" with scenarios {
+  with_tool(() => {
+    input = [
+      `> Ann has {30} and Ben has fewer, {28}.`,
+      `Ann [     30   ] }`,
+      `Ben [ 28     ]   } ?`,
+    ].join("\n")
+
+    stories = run_command("--paper", input: input).stdout.lines().filter(it => it.contains("fewer"))
+    expect stories.size == 3
+    for story in stories {
+      [ann, ben] =
+        story.split_in(ascii_set(" .")).filter_map(word => word.to_int()) else panic("two numbers")
+      expect ben < ann
+    }
+  })
+}
+
+test "a label stays below a held one, though that leaves fewer questions" with scenarios {
+  with_tool(() => {
+    input = [
+      `> Of 10 sweets, Ann takes 3 and Ben takes fewer, {2}. How many are left?`,
+      `[ 3! | 2 | ? ] } 10!`,
+    ].join("\n")
+
+    paper = printed("""
+      Question 1
+        Of 10 sweets, Ann takes 3 and Ben takes fewer, 1. How many are left?
+
+        [   3   |   1   |   ?   ]  } 10
+      """)
+
+    expect run_command("--even --paper", input: input)
+      == CommandResult { ..paper, stderr: shortfall(1, 3) }
+  })
+}
