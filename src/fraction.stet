@@ -37,6 +37,10 @@ pub fn Fraction.from_int(number: Int) -> Fraction { Fraction.whole(Integer.from_
 
 pub fn Fraction.sign(self) -> Int { @numerator.sign() }
 
+pub spec fn Fraction.is_less_than(self, other: Fraction) -> Bool {
+  @numerator.value() * other.denominator.value() < other.numerator.value() * @denominator.value()
+}
+
 pub fn Fraction.is_whole(self) -> Bool { @denominator.to_int() == 1 }
 
 pub fn Fraction.neg(self) -> Fraction {

@@ -54,8 +54,24 @@ pub proof fn held_numbers_stay(original: Picture, variant: Variant) {
   }
 }
 
+// Words such as "fewer" stay true: of two labels that a pupil sees, held or not, the lesser is the
+// one that was the lesser in the original.
+pub proof fn labels_keep_their_order(original: Picture, variant: Variant, i: Size, j: Size) {
+  require variant.is_variant_of(original), i < original.amounts.size, j < original.amounts.size
+
+  claim {
+    drawn = variant.drawing.picture.amounts
+    places = variant.drawing.pairing.amounts
+    is_less(drawn[places[i]], drawn[places[j]]) == is_less(original.amounts[i], original.amounts[j])
+  }
+}
+
+spec fn is_less(a: Amount, b: Amount) -> Bool {
+  a.number is some(first) and b.number is some(second) and first.is_less_than(second)
+}
+
 // Only the numbers differ. Each one does unless it's held, and two are equal just where they were
-// equal before.
+// equal before, and otherwise in the same order.
 spec fn has_new_numbers(original: Picture, renumbered: Picture) -> Bool {
   identical(renumbered, Picture { ..original, amounts: renumbered.amounts })
     and renumbered.amounts.size == original.amounts.size
@@ -72,6 +88,8 @@ spec fn are_new_labels(before: [Amount], after: [Amount], held: [Fraction]) -> B
       and (before[i].number is not some(label) or (after[i].number == label) == held.has(label))
       and every j in 0..i {
         (after[i].number == after[j].number) == (before[i].number == before[j].number)
+          and is_less(after[i], after[j]) == is_less(before[i], before[j])
+          and is_less(after[j], after[i]) == is_less(before[j], before[i])
       }
   }
 }

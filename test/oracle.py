@@ -100,6 +100,12 @@ def arrows_are_clear(drawing):
     return not edges & tips
 
 
+def keeps_order(labels):
+    """Takes (old, new) pairs."""
+    news = [new for _, new in sorted((Fraction(old), Fraction(new)) for old, new in labels)]
+    return news == sorted(news)
+
+
 def is_same_problem(text, drawing, keeps_numbers, held=()):
     (pieces, totals), (new_pieces, new_totals) = read_apart(text), read_apart(drawing)
     if len(pieces) != len(new_pieces) or not arrows_are_clear(drawing):
@@ -124,6 +130,7 @@ def is_same_problem(text, drawing, keeps_numbers, held=()):
             and len(labels) == len({old for old, _ in labels}) == len({new for _, new in labels})
             and all((old == new) == (keeps_numbers or old in kept) for old, new in labels)
             and all(new not in (None, "?") for old, new in labels if old != new)
+            and keeps_order([pair for pair in labels if pair[0] not in (None, "?")])
         )
 
     orders = itertools.permutations(new_totals)
