@@ -32,6 +32,7 @@ The ticket on `--even` left these open, so they were decided here.
     the same columns whenever their labels are equally long.
 13. `--even` changes no verdict, number, story, answer or exit code, and no variant is lost by it.
 14. The `<` of an arrow that touches its bar is never drawn in an edge's column.
+15. In every variant, a label that was less than another is still less, even if either is held.
 
 ## Other rules that a user would notice
 - A picture whose answer is 3.5 or 10/3 is answered, with a remark that it isn't whole.
@@ -80,7 +81,8 @@ The ticket on `--even` left these open, so they were decided here.
   held changes, and no two variants share an answer with each other or the original.
 - In a variant, labels that are equal stay equal and those that differ stay different. Round hundreds
   or thousands tend to stay round. With nothing held, a picture with many labels that are close
-  together gets larger numbers, to keep them apart.
+  together gets larger numbers, to keep them apart, and they stay nearly in proportion, to keep them
+  in order.
 - With a label held, numbers within about 30% of the original's are tried first, and then ever further
   ones.
 - The same picture and seed always give the same variants.

@@ -106,14 +106,20 @@ also count by themselves:
 Braces take none of those forms, so write `{1.5}` or `{1200}`. Nothing else is looked for, such as the
 answer or a number in a bar's name, so see for yourself that those won't go stale.
 
+**Labels keep their order of size** in every variant, held ones included, with or without a story.
+So "Ann has {30} and Ben has fewer, {28}" stays true. The answer and the parts that have no label
+needn't keep theirs, so words that compare those can become false.
+
 **A held label** has `!` straight after it, as in `100%!` or `[## 12! ##]`. It keeps its number in
 every variant, as do the labels that equal it. Only a whole number can be held, and `[!25!]` is a fill.
 
-Holding may leave too few variants, or none. You get those that were found, a line on standard error
-such as "only 1 of 3 variants could be made", and exit code 0. The search gives up on one answer after
-1,000 tries that lead nowhere, and altogether after 200,000, which usually takes under a second. That
-is enough to find every variant where one or two numbers change, the labels fix every part, and
-everything lies within a held total of 360 or less. A harder picture may have some that aren't found.
+Holding may leave too few variants, or none, as when a label is between two held ones. You get those
+that were found, a line on standard error such as "only 1 of 3 variants could be made", and exit code
+0. The search gives up on one answer after 1,000 tries that lead nowhere, and altogether after
+200,000, which usually takes under a second. It starts that count again, once, if labels come out of
+order. That is enough to find every variant where one or two numbers change, the labels fix every
+part, and everything lies within a held total of 360 or less. A harder picture may have some that
+aren't found.
 
 ## Even parts
 
@@ -211,7 +217,8 @@ proved that these checks can't be skipped, and that they're enough.
   would meet in every variant too. So the drawing allows just the answers that the original does.
 - No drawing has an edge in the column of the `<` of an arrow that touches its bar.
 - Each variant's drawing matches the original in the same way, apart from its numbers. Every number is
-  new, except that a held one stays. Two labels are equal just where the original's were.
+  new, except that a held one stays. Two labels are equal just where the original's were, and
+  one that was less than another is still less.
 - Each variant's drawing has just one answer, which is positive and whole and satisfies all of its
   braces.
 - Each answer in a verdict or a heading, and each label in a drawing, reads back as the number and unit

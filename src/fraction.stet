@@ -41,6 +41,14 @@ pub spec fn Fraction.is_less_than(self, other: Fraction) -> Bool {
   @numerator.value() * other.denominator.value() < other.numerator.value() * @denominator.value()
 }
 
+// Returns a number that is negative, 0 or positive, as this is less than, equal to or more than
+// `other`.
+pub fn Fraction.compare(self, other: Fraction) -> Int {
+  claim (result < 0) == @is_less_than(other) and (result > 0) == other.is_less_than(self)
+
+  @numerator.mul(other.denominator).compare(other.numerator.mul(@denominator))
+}
+
 pub fn Fraction.is_whole(self) -> Bool { @denominator.to_int() == 1 }
 
 pub fn Fraction.neg(self) -> Fraction {

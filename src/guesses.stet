@@ -16,6 +16,10 @@ pub fn Neighborhood.new(original: Fraction, grain: Integer) -> Neighborhood {
   Neighborhood { original, reach: original.rounded(:ceiling), grain }
 }
 
+pub fn Neighborhood.moved_to(self, original: Fraction) -> Neighborhood {
+  Neighborhood { ..self, original }
+}
+
 pub fn Neighborhood.middle(self) -> Integer { @original.rounded(:half_up) }
 
 // Lowers the reach to `limit`, and then the grain until there are some round sizes within it.

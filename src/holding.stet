@@ -2,11 +2,14 @@
 //
 // The held labels leave some amounts free, and each of the others is a sum of those. The answer is
 // chosen first, so that none repeats, and then each free amount in turn, going back on a dead end.
+//
+// Once that puts labels out of order, the search starts again on a ladder. Its rungs are the least
+// label and the step from each label to the next. They're amounts too, so they have to be positive.
 import big { Integer }
 import random
 import ./fraction { Fraction, gcd }
 import ./guesses { Guesses, Neighborhood }
-import ./linear { Formula, System, Values }
+import ./linear { Formula, System, Term, Values, term }
 import ./meaning { value_of }
 import ./picture { Picture }
 import ./solver { Solution, held_system }
@@ -31,6 +34,7 @@ data Choice { amount: Size, near: Neighborhood, effects: List<Effect> = [] }
 // the latest choice for each amount that is free, and `favorites` what to try first for each
 // choice.
 type Search {
+  system: System,
   choices: List<Choice>,
   sums: List<Integer> = [],
   labels: List<Integer>,
@@ -39,8 +43,8 @@ type Search {
   misses: Int = 0,
 }
 
-// Returns up to `count` ways to fit the picture's shape, with whole parts and different answers.
-// Sizes tend to be multiples of `grain`.
+// Returns up to `count` ways to fit the picture's shape, with whole parts, labels in the
+// original's order and different answers. Sizes tend to be multiples of `grain`.
 pub fn find(
   picture: Picture,
   solution: Solution,
@@ -50,24 +54,33 @@ pub fn find(
 ) -> List<Values> {
   claim result.size <= count
 
-  var system = held_system(picture), found = List<Values>(), rng = random.new(seed)
-  if rules_out_variants(picture, system) { return found }
+  var found = List<Values>(), rng = random.new(seed)
+  held = held_system(picture)
+  if rules_out_variants(picture, held) { return found }
 
-  system.free_smallest(solution.example)
-  system.free(picture.question, solution.example)
+  // A ladder changes which numbers a seed gives, so it isn't used until it's needed.
+  order = picture.labels_by_size()
+  var used_answers = Set.of([solution.answer])
+  for ladder in [order[..0], order[..]] {
+    var search = Search.new(picture, held, solution.example, grain, ladder), is_in_order = true
+    search.draw_favorites(edit rng)
 
-  var search = Search.new(picture, system, solution.example, grain)
-  search.draw_favorites(edit rng)
+    var answers = search.guesses(0)
+    while found.size < count and search.misses < max_misses {
+      answer = answers.next() else break
+      if used_answers.has(Fraction.whole(answer)) { continue }
+      search.labels.truncate(picture.held.size)
+      if not search.attempt(0, answer, search.misses + max_misses_per_answer) { continue }
 
-  var answers = search.guesses(0)
-  while found.size < count and search.misses < max_misses {
-    answer = answers.next() else break
-    if Fraction.whole(answer) == solution.answer { continue }
-    search.labels.truncate(picture.held.size)
-    if search.attempt(0, answer, search.misses + max_misses_per_answer) {
-      found.push(search.values(picture, system))
+      values = search.values(picture)
+      is_in_order = values.rise(order)
+      if not is_in_order { break }
+      found.push(values)
+      used_answers.add(Fraction.whole(answer))
       search.draw_favorites(edit rng)
     }
+
+    if is_in_order { break }
   }
 
   found
@@ -84,32 +97,63 @@ fn rules_out_variants(picture: Picture, system: System) -> Bool {
   false
 }
 
-fn Search.new(picture: Picture, system: System, example: Values, grain: Integer) -> Search {
-  amounts = List.filled_by(picture.amounts.size, amount => Size(amount))
+// `ladder` has the labels that are to be kept in order, from the least.
+fn Search.new(
+  picture: Picture,
+  take system: System,
+  example: Values,
+  grain: Integer,
+  ladder: [Size],
+) -> Search {
+  var ranks = copy example
+  var nears =
+    List.filled_by(example.amounts.size, it => Neighborhood.new(value_of(example, it), grain))
+
+  // The rungs follow the picture's amounts. They're the first to be made free, from the lowest, so
+  // that each choice settles the next label and the greatest takes what is left.
+  for at, label in ladder {
+    (equation, size) = rung(nears.size, label, ladder[..at].last(), example)
+    system.add(equation)
+    nears.push(nears[label].moved_to(size))
+    ranks.amounts.push(Integer.from_int(at - ladder.size))
+  }
+
+  system.free_smallest(ranks)
+  system.free(picture.question, ranks)
+
+  amounts = List.filled_by(nears.size, amount => Size(amount))
   free = amounts.filter(amount => system.is_free(amount)).sorted_by(it => it != picture.question)
   var search = Search {
-    choices: free.map(amount => Choice {
-      amount,
-      near: Neighborhood.new(value_of(example, amount), grain),
-    }),
+    system,
+    choices: free.map(amount => Choice { amount, near: nears[amount] }),
     labels: picture.held.map(number => number.numerator),
     sizes: List.filled(amounts.size, Integer.from_int(0)),
   }
 
   // Equal parts share a sum, as do equal labels.
   var seen = Set<(Formula, Fraction?)>()
-  for index, amount in picture.amounts {
-    formula = system.formula(index)
-    if seen.has((formula, amount.number)) { continue }
-    seen.add((formula, amount.number))
-    search.add_sum(formula, amount.number, value_of(example, index))
+  for index in amounts {
+    formula = search.system.formula(index)
+    label = picture.amounts.get(index)?.number
+    if seen.has((formula, label)) { continue }
+    seen.add((formula, label))
+    is_rung = index >= picture.amounts.size
+    search.add_sum(formula, label, if is_rung { none } else { value_of(example, index) })
   }
 
   search
 }
 
-// `label` and `size` are the original's.
-fn Search.add_sum(edit self, formula: Formula, label: Fraction?, size: Fraction) {
+// Returns the equation that makes `amount` the step up to `label`, and that step in the original.
+fn rung(amount: Size, label: Size, below: Size?, example: Values) -> (List<Term>, Fraction) {
+  equation: List<Term> = [term(1, :amount(amount)), term(-1, :amount(label))]
+  size = value_of(example, label)
+  lesser = below else return (equation, size)
+  (equation + [term(1, :amount(lesser))], size.add(value_of(example, lesser).neg()))
+}
+
+// `label` and `size` are the original's. A rung has no size to stay near.
+fn Search.add_sum(edit self, formula: Formula, label: Fraction?, size: Fraction?) {
   var terms = List<(Size, Integer)>()
   for level, choice in @choices {
     if formula.times_of(:amount(choice.amount)) is some(times) { terms.push((level, times)) }
@@ -126,7 +170,7 @@ fn Search.add_sum(edit self, formula: Formula, label: Fraction?, size: Fraction)
 
     // The terms get equal shares of the distance that the amount may move.
     share = Fraction.of(formula.divisor.mul_int(near_percent), times.mul_int(100 * terms.size))
-    choice.near.narrow(size.mul(share.abs()))
+    if size is some(original) { choice.near.narrow(original.mul(share.abs())) }
 
     // A free amount is at least 1, and may be as large as it needs to be.
     step = gcd(step, times)
@@ -190,8 +234,8 @@ fn Search.choose(edit self, level: Size, size: Integer) -> Bool {
   true
 }
 
-fn Search.values(self, picture: Picture, system: System) -> Values {
-  system.solution(picture.amounts.size, picture.edge_count, unknown => match unknown {
+fn Search.values(self, picture: Picture) -> Values {
+  @system.solution(picture.amounts.size, picture.edge_count, unknown => match unknown {
     :one => Integer.from_int(1)
     :amount(index) => copy @sizes[index]
     :edge(_) => Integer.from_int(0)

@@ -19,7 +19,21 @@ test "all that there are can be found" {
 }
 
 test "a label that changes never equals a held one" {
-  expect sizes_for("[ 2! | 1 | ? ] } 7!", 9).sorted() == [[2, 3, 2, 7], [2, 4, 1, 7]]
+  expect sizes_for("[ 2! | 4 | ? ] } 8!", 9).sorted() == [[2, 3, 3, 8], [2, 5, 1, 8]]
+}
+
+test "nor does it pass one" {
+  expect sizes_for("[ 2! | 1 | ? ] } 7!", 9) == []
+  expect sizes_for("[ 1000! | 1002 | 1004! | ? ] } 900000!", 9).map(it => it[1]).sorted()
+    == [1001, 1003]
+}
+
+test "large labels that are close together keep their order, and stay near" (seed: Int) {
+  found = sizes_for("[ 1002 | 1000 | 1003 | 1001 | ? ] } 10000!", 5, seed)
+  expect found.size == 5
+  for sizes in found {
+    expect 700 <= sizes[1] < sizes[3] < sizes[0] < sizes[2] <= 1303
+  }
 }
 
 test "there are none if the held labels leave no choice" {
@@ -81,6 +95,7 @@ fn possible_answers(copies: (Int, Int, Int), labels: (Int, Int), total: Int) -> 
       is_new = first != labels.0
         and second != labels.1
         and (first == second) == (labels.0 == labels.1)
+        and (first < second) == (labels.0 < labels.1)
         and rest != total - copies.0 * labels.0 - copies.1 * labels.1
       if is_new and rest > 0 and rest % copies.2 == 0 { answers.add(rest / copies.2) }
     }

@@ -224,6 +224,15 @@ pub spec fn Values.has_value(self, amount: Size, number: Fraction) -> Bool {
   @of(:amount(amount)) * number.denominator.value() == number.numerator.value() * @one.value()
 }
 
+// Returns true if each of these amounts is more than the one before it.
+pub fn Values.rise(self, order: [Size]) -> Bool {
+  for at in 1..order.size {
+    if @amounts[order[at]].compare(@amounts[order[at - 1]]) <= 0 { return false }
+  }
+
+  true
+}
+
 pub spec fn Values.is_positive(self) -> Bool {
   @one.value() > 0 and every amount in @amounts { amount.value() > 0 }
 }

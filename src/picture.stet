@@ -32,6 +32,16 @@ pub data Picture {
 // A label keeps its number in every variant if it, or any that is equal to it, was marked.
 pub fn Picture.holds(self, number: Fraction) -> Bool { @held.has(number) }
 
+// Returns an amount for each different label, from the least to the greatest.
+pub fn Picture.labels_by_size(self) -> List<Size> {
+  var firsts = Map<Fraction, Size>()
+  for index, amount in @amounts { _ = firsts.get_or_insert(amount.number else continue, index) }
+
+  var labels = firsts.entry_list()
+  labels.sort_with((a, b) => a.key.compare(b.key) < 0)
+  labels.map(label => label.value)
+}
+
 pub fn Picture.bar_on(self, line: Int) -> Bar? { try @bars.first_where(bar => bar.line == line) }
 
 // Counts bars from the top, which a redrawing doesn't change though it may move them to other

@@ -105,6 +105,11 @@ fn check_new_labels(before: [Amount], after: [Amount], held: [Fraction]) -> Bool
     if (label == number) != held.has(number) { return false }
     for j in 0..i {
       if (label == after[j].number) != (amount.number == before[j].number) { return false }
+      if label is some(new)
+          and after[j].number is some(new_other)
+          and before[j].number is some(other) {
+        if new.compare(new_other).sign() != number.compare(other).sign() { return false }
+      }
     }
   }
 
@@ -148,6 +153,7 @@ type Maker {
   typical: List<Fraction>,
   steps: List<Integer>,
   whole_sizes: List<Integer>,
+  labels_by_size: List<Size>,
   multiple: Int = 0,
   used_answers: Set<Text>,
   rng: random.Rng,
@@ -295,6 +301,7 @@ fn Maker.new(picture: Picture, solution: Solution, seed: Int) -> Maker {
     typical: example.amounts.map(size => Fraction.of(size, unit)),
     steps: List.filled_by(example.amounts.size, amount => system.step_of(:amount(amount))),
     whole_sizes: example.amounts.map(size => divide_exactly(size, common)),
+    labels_by_size: picture.labels_by_size(),
     system,
     used_answers: Set.of([solution.answer.ratio_text()]),
     rng: random.new(seed),
@@ -315,12 +322,12 @@ fn grain_of(picture: Picture, answer: Fraction) -> Integer {
   }
 }
 
-// Every multiple of the original fits the picture's shape, and only so many can be used up, so this
-// always ends.
+// Every multiple of the original fits the picture's shape and keeps its labels in order, and only
+// so many can be used up, so this always ends.
 fn Maker.next_values(edit self, tries: Int) -> Values {
-  var tried = 0
+  var tried = 0, widest_percent = 30
   loop {
-    sizes = if tried < tries { @random_sizes(tried) } else { @next_multiple() }
+    sizes = if tried < tries { @random_sizes(tried, widest_percent) } else { @next_multiple() }
     values = @system.solution(sizes.size, @picture.edge_count, unknown => match unknown {
       :one => Integer.from_int(1)
       :amount(index) => sizes[index].mul(@grain)
@@ -328,8 +335,13 @@ fn Maker.next_values(edit self, tries: Int) -> Values {
     })
 
     if @is_usable(values) {
-      @used_answers.add(value_of(values, @picture.question).ratio_text())
-      return values
+      if values.rise(@labels_by_size) {
+        @used_answers.add(value_of(values, @picture.question).ratio_text())
+        return values
+      }
+
+      // Labels that are close together need sizes that are nearly in proportion.
+      widest_percent /= 2
     }
 
     tried += 1
@@ -338,9 +350,9 @@ fn Maker.next_values(edit self, tries: Int) -> Values {
 
 // Each try makes the sizes larger and closer to the original's proportions, which leaves more
 // unused answers and fewer parts below 0.
-fn Maker.random_sizes(edit self, tried: Int) -> List<Integer> {
+fn Maker.random_sizes(edit self, tried: Int, widest_percent: Int) -> List<Integer> {
   overall_percent = @rng.between(70, 150) + 3 * tried
-  spread_percent = 30 * (random_tries - tried) / random_tries
+  spread_percent = widest_percent * (random_tries - tried) / random_tries
   var sizes = List<Integer>()
   for index, step in @steps {
     percent = overall_percent * (100 + @rng.between(-spread_percent, spread_percent)) / 100

@@ -49,18 +49,25 @@ test "labels that differ stay different, so their edges don't line up" (seed: In
   }
 }
 
-test "the check on new labels rejects one that is kept, lost, split or merged" {
+test "the check on new labels rejects one that is kept, lost, split, merged or out of order" {
   before = reader.read("[ 2 | 2 | 3 | ? ]").amounts
-  expect check_new_labels(before, reader.read("[ 3 | 3 | 2 | ? ]").amounts, [])
+  expect check_new_labels(before, reader.read("[ 3 | 3 | 4 | ? ]").amounts, [])
 
-  after = each("4 | 4 | 3 | ?", "4 | 4 |   | ?", "4 | 4 | ? | 5", "4 | 5 | 6 | ?", "4 | 4 | 4 | ?")
+  after = each(
+    "1 | 1 | 3 | ?",
+    "4 | 4 |   | ?",
+    "4 | 4 | ? | 5",
+    "4 | 5 | 6 | ?",
+    "4 | 4 | 4 | ?",
+    "3 | 3 | 2 | ?",
+  )
   expect not check_new_labels(before, reader.read("[ {after} ]").amounts, [])
 }
 
 test "the check on new labels rejects a held one that changes, and another that doesn't" {
   before = reader.read("[ 2! | 2 | 3 | ? ]")
   (after, is_good) =
-    each(("2 | 2 | 4", true), ("5 | 5 | 4", false), ("2 | 5 | 4", false), ("2 | 2 | 3", false))
+    each(("2 | 2 | 4", true), ("1 | 1 | 4", false), ("2 | 5 | 4", false), ("2 | 2 | 3", false))
   amounts = reader.read("[ {after} | ? ]").amounts
   expect check_new_labels(before.amounts, amounts, before.held) == is_good
 }
@@ -78,6 +85,15 @@ test "a held label stays, as do those equal to it, and the mark isn't drawn" (se
 test "round numbers stay round within a held total" (seed: Int) {
   for variant in variants_of("[ 2,000 | 3,000 | ? ] } 10,000!", 3, seed) {
     expect numbers_in(variant.drawing.text).all(number => number % 100 == 0)
+  }
+}
+
+test "labels that are close together keep their order without growing much" (seed: Int) {
+  variants = variants_of("[ 23 | 21 | 25 | 22 | 24 ] } ?", 3, seed)
+  expect variants.size == 3
+  for variant in variants {
+    [c, a, e, b, d] = numbers_in(variant.drawing.text) else panic("five labels")
+    expect a < b < c < d < e <= 75
   }
 }
 

@@ -10,7 +10,8 @@ import sys
 from fractions import Fraction
 
 sys.dont_write_bytecode = True
-from oracle import combine, crowded_picture, is_only_answer, is_same_problem, random_picture, read
+from oracle import combine, crowded_picture, is_only_answer, is_same_problem, keeps_order
+from oracle import random_picture, read
 
 
 def run(text, *args):
@@ -61,6 +62,8 @@ def possible_answers(text, held, changing):
             return sum(times * known[key] for key, times in form.items())
 
         if any(known[old] == int(old) for old in changing) or any(map(value, zeros)):
+            continue
+        if not keeps_order([*zip(changing, labels), *zip(held, held)]):
             continue
         if all(size > 0 and size % 1 == 0 for size in map(value, sizes)):
             answers.add(value(sizes[question]))

@@ -51,6 +51,13 @@ expect_questions 10000 10000
 echo "[$(repeat 999 '#|')# ? #| 5000 ] } 12000!" > in
 expect_questions 3 3
 
+# 200 labels have to stay in order, with nothing held and then within a held total.
+echo "[$(seq -s '|' 1000 1199)| ? ] } 400000" > in
+expect_questions 3 3
+
+echo "[$(seq -s '|' 1199 -1 1000)| ? ] } 400000!" > in
+expect_questions 3 3
+
 # The search has to give up on these. Pairs can't make an odd total, and 300 different whole labels
 # add up to more than 45100.
 echo "[#|# 1.5 #|=|= ? =] } $(repeat 2000 9)!" > in
