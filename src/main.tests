@@ -554,3 +554,27 @@ test "a label stays below a held one, though that leaves fewer questions" with s
       == CommandResult { ..paper, stderr: shortfall(1, 3) }
   })
 }
+
+test "even parts with one fill share out the length that they have to reach" with scenarios {
+  with_tool(() => {
+    input =
+      [`Ann [###|###|###]`, `Ben [=====|=====]`, `    {- 12-}`, `    {---- ? ----}`].join("\n")
+    expect run_command("--even --paper --variants 1", input: input) == printed("""
+      Question 1
+        Ann [#######|#######|#######]
+        Ben [===========|===========]
+            \{--- 18 ----}
+            \{---------- ? ----------}
+      """)
+  })
+}
+
+test "a long label widens every even part that has its fill" with scenarios {
+  with_tool(() => {
+    expect run_command("--even --paper --variants 1", input: "[# 120 litres #|###|###] } ?\n")
+      == printed("""
+        Question 1
+          [# 160 litres #|##############|##############]  } ?
+        """)
+  })
+}
