@@ -23,6 +23,10 @@ pub spec fn Drawing.shows(self, original: Picture) -> Bool {
   says_the_same(original, @picture, @pairing)
 }
 
+pub spec fn Drawing.has_even_fills(self) -> Bool {
+  reader.read_rows(@text) returns lines and looks.fills_are_even(lines)
+}
+
 // One line of the drawing. `bar_line` is the line of the original that its bar came from.
 data Line { text: Text = "", bar_line: Int? = none }
 
@@ -35,7 +39,7 @@ pub fn draw(picture: Picture, values: Values) -> Drawing {
 
 // `renumbered` is `original` with other numbers, of which only the lengths affect the columns.
 pub fn draw_evenly(renumbered: Picture, original: Picture) -> Drawing {
-  claim result.shows(renumbered)
+  claim result.shows(renumbered) and result.has_even_fills()
   claim result.columns == even.columns(original, label_widths(renumbered))
 
   draw_at(renumbered, even.columns(original, label_widths(renumbered)))

@@ -158,6 +158,12 @@ test "a redrawn picture says what the original said" (seed: Int, erased: u8) {
   expect findings(again) == findings(original)
 }
 
+test "even parts with one fill differ by a column at most" (seed: Int) {
+  typed = reader.read(sketch(seed).typed(0))
+  if solver.solve(typed) is not :one_answer(_) { return }
+  expect looks.fills_are_even(reader.read_rows(draw_evenly(typed, typed).text))
+}
+
 // Characters that join up, take two columns, change under NFC or are also part of the notation.
 const awkward = [
   "",

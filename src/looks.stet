@@ -11,3 +11,13 @@ pub fn arrows_are_clear(lines: [Row]) -> Bool {
     not (row.braces.any(brace => brace.from == end) and edges.has(end + 1))
   })
 }
+
+// Parts with one fill are equal, so they should look it, to within a column.
+pub fn fills_are_even(lines: [Row]) -> Bool {
+  var widths = Map<Text, Set<Int>>()
+  for part in lines.flat_map(row => row.parts) {
+    widths.get_or_insert(part.fill else continue, Set()).add(part.to - part.from)
+  }
+
+  widths.all((_, seen) => seen.all(a => seen.all(b => a - b <= 1)))
+}

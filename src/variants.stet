@@ -124,6 +124,8 @@ fn Variant.of(original: Picture, values: Values, is_even: Bool) -> Variant {
     result.drawing.columns == even.columns(original, drawing.label_widths(result.renumbered))
   }
 
+  claim if is_even { result.drawing.has_even_fills() }
+
   renumbered = relabeled(original, values)
   if not check_new_labels(original.amounts, renumbered.amounts, original.held) {
     panic("a variant's labels don't follow the original's")
@@ -205,6 +207,9 @@ pub fn make(
       variant.drawing.columns == even.columns(picture, drawing.label_widths(variant.renumbered))
     }
   }
+
+  // Its equal parts look equal.
+  claim every variant in result { not is_even or variant.drawing.has_even_fills() }
 
   new_values(picture, solution, count, seed).map(values => Variant.of(picture, values, is_even))
 }

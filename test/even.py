@@ -42,6 +42,14 @@ def stretches(text, drawing):
     return found, arrow_ends
 
 
+def fill_widths(drawing):
+    widths = {}
+    for (end, start), fill, _ in read_apart(drawing)[0]:
+        if fill:
+            widths.setdefault(fill, []).append(end - start)
+    return widths
+
+
 def joined_edges(found):
     """Returns the edges that parts lead to from the first, in the order that they're reached."""
     edges = [found[0][0]]
@@ -113,6 +121,9 @@ def check(text):
         lengths = tuple(len(label or "") for _, _, label in read(drawing))
         shape = re.sub(r"\d", "0", drawing)
         assert shapes.setdefault(lengths, shape) == shape
+
+        for widths in fill_widths(drawing).values():
+            assert max(widths) - min(widths) <= 1
 
         found, arrow_ends = stretches(text, drawing)
         assert all(drawn >= least for _, _, _, least, drawn in found)
