@@ -1,14 +1,7 @@
 # Notes
 
 ## Open questions
-The ticket on `--even` left these open, so they were decided here.
-
-- **May parts with one fill differ in width?** Yes, since a part is wider only where that's needed. A
-  long label widens only its own part, and a bar that has to reach a far edge is stretched in one
-  part, so two `=` under three `#` are 9 and 15 columns. The alternative is to give them one width,
-  which looks more like equal parts, but widens some that could be 8.
-- **Is a brace's label a "long label" too?** Yes. It gets a space and a dash on each side, as in
-  `{- 1200 -}`, even if that widens a part. A scale drawing can squeeze it to `{-1200--}`.
+None.
 
 ## Rules that must always hold
 1. Amounts come from labels, matching fills and aligned edges. Drawing a part wider or narrower
@@ -33,6 +26,7 @@ The ticket on `--even` left these open, so they were decided here.
 13. `--even` changes no verdict, number, story, answer or exit code, and no variant is lost by it.
 14. The `<` of an arrow that touches its bar is never drawn in an edge's column.
 15. In every variant, a label that was less than another is still less, even if either is held.
+16. With `--even`, parts with one fill differ in width by one column at most.
 
 ## Other rules that a user would notice
 - A picture whose answer is 3.5 or 10/3 is answered, with a remark that it isn't whole.
@@ -73,6 +67,10 @@ The ticket on `--even` left these open, so they were decided here.
 - With `--even`, edges that would meet only because parts are 8 wide are a column apart too. Which one
   moves never depends on the numbers, so the smaller amount may be the wider. No part is widened just
   to line up edges that the original didn't.
+- With `--even`, a brace's label gets a space and a dash on each side, as in `{- 1200 -}`, even if
+  that widens a part. A scale drawing can squeeze it to `{-1200--}`.
+- With `--even`, where either would reach an edge, a part with no fill is stretched sooner than all
+  the parts of a fill.
 - With `--even`, a brace across a gap is as narrow as its label allows, which may be less than 8.
 - `--key --even` works from the even drawing, so its line numbers and the edges that it says line up
   are that drawing's.

@@ -137,7 +137,11 @@ A part is wider only where the drawing needs it:
 - for a long label, its own or a brace's, with a space on each side and any fill or dash beyond that
 - to reach an edge that it lines up with
 - to keep its edge out of another's column, where lining up would tell the pupil something new, or
-  from under the `<` of an arrow that touches a bar.
+  from under the `<` of an arrow that touches a bar
+- to match the other parts with its fill.
+
+So parts with one fill have one width, and two `=` under three `#` are 12 columns each. They may
+differ by one column where a length doesn't share out evenly, or to keep an edge clear.
 
 It applies to the variants in the report and on the paper, and `--key` accepts it too. Their numbers,
 stories and answers are the same as without it, and "Closer to scale" stays to scale.
@@ -216,6 +220,7 @@ proved that these checks can't be skipped, and that they're enough.
   and totals, with the `?` in the same place. Edges that lined up still do. No others do, unless they
   would meet in every variant too. So the drawing allows just the answers that the original does.
 - No drawing has an edge in the column of the `<` of an arrow that touches its bar.
+- With `--even`, a variant's parts with one fill differ in width by one column at most.
 - Each variant's drawing matches the original in the same way, apart from its numbers. Every number is
   new, except that a held one stays. Two labels are equal just where the original's were, and
   one that was less than another is still less.
@@ -244,8 +249,9 @@ proved that these checks can't be skipped, and that they're enough.
 - That a scale drawing is close to scale, and that variants have whole parts and different answers.
 - That an even part is 8 columns unless it needs more, and that the widths don't depend on the
   original's numbers either. Where all of the bars are joined by edges that line up, a search finds no
-  narrower way to draw the test pictures, but REVIEWS.md has a picture that could be narrower. Where
-  they aren't joined, a part can now and then be a few columns wider than it needs to be.
+  narrower way to draw the simpler test pictures, but REVIEWS.md has a picture that could be narrower.
+  Where they aren't joined, or several fills are tangled together, a part can now and then be wider
+  than it needs to be.
 
 The tests use made-up pictures with hidden answers. test/oracle.py has a second reader and solver,
 which judge the built program's verdicts and compare each of its drawings with the original.

@@ -42,7 +42,10 @@ pub fn draw_evenly(renumbered: Picture, original: Picture) -> Drawing {
   claim result.shows(renumbered) and result.has_even_fills()
   claim result.columns == even.columns(original, label_widths(renumbered))
 
-  draw_at(renumbered, even.columns(original, label_widths(renumbered)))
+  drawn = draw_at(renumbered, even.columns(original, label_widths(renumbered)))
+  lines = reader.read_rows(drawn.text) catch _ { panic("a drawing can't be read back") }
+  if not looks.fills_are_even(lines) { panic("parts with one fill are drawn unequal") }
+  drawn
 }
 
 fn scale_columns(picture: Picture, values: Values) -> List<Int> {
@@ -121,16 +124,8 @@ fn label_text(picture: Picture, index: Size) -> Text {
 
 // Returns the least distance between each amount's edges. All parts with one fill get the same.
 fn min_widths(picture: Picture, labels: [Text]) -> List<Int> {
-  own = List.filled_by(labels.size, index => min_width(picture.amounts[index], labels[index]))
-  var by_fill = Map<Text, Int>()
-  for index, amount in picture.amounts {
-    edit shared = by_fill.get_or_insert(amount.fill else continue, 0)
-    shared = max(shared, own[index])
-  }
-
-  List.filled_by(
-    own.size,
-    index => picture.amounts[index].fill.map(fill => by_fill[fill]) else own[index],
+  picture.widest_by_fill(
+    List.filled_by(labels.size, index => min_width(picture.amounts[index], labels[index]))
   )
 }
 

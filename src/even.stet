@@ -1,24 +1,24 @@
 // Chooses a column for each edge, so that parts are equally wide whatever their amounts are.
 //
 // It's given no sizes, so not even the order of two edges can give one away. As in a scale drawing,
-// edges only share a column if the picture's shape makes them equal.
+// edges only share a column if the picture's shape makes them equal. Parts with one fill get one
+// width, to within a column.
 import unicode { display_width }
-import ./linear { System }
+import ./linear { Formula }
 import ./picture { Amount, Edge, Picture, Span }
-import ./solver { distance_terms, shape_system }
+import ./plan { Plan, Stretch }
+import ./solver { shape_system }
 
 // From edge to edge.
 const part_width = 8
 
-// A part or a brace.
-data Stretch { from: Edge, to: Edge, min_width: Int, is_part: Bool, is_filled: Bool }
-
-// `leaving` and `arriving` have the stretches that begin and end at each edge. `arrow_ends` has the
-// ends of the bars that an arrow may touch, with its < in the next column.
+// Edges that must meet have the same number in `places`. `leaving` and `arriving` have the
+// stretches that begin and end at each edge. `arrow_ends` has the ends of the bars that an arrow
+// may touch, with its < in the next column.
 type Frame {
-  shape: System,
-  leaving: List<List<Stretch>>,
-  arriving: List<List<Stretch>>,
+  places: List<Int>,
+  leaving: List<List<Stretch>> = [],
+  arriving: List<List<Stretch>> = [],
   arrow_ends: Set<Edge> = Set(),
 }
 
@@ -28,30 +28,49 @@ type Taken = Map<Int, List<Edge>>
 // Returns each edge's column, from 0. `label_widths` has 0 for an amount with no label.
 pub fn columns(picture: Picture, label_widths: [Int]) -> List<Int> {
   frame = Frame.new(picture, label_widths)
-  layout = frame.tightened(frame.packed())
+  start = List.filled(picture.edge_count, 0)
+  var layout = frame.tightened(frame.packed(start))
+
+  // Packing will do if a fill's parts differ only by a column that keeps an edge clear.
+  allowed = if frame.unevenness(frame.earliest_columns(start)) == 0 { 1 } else { 0 }
+  if frame.unevenness(layout) > allowed { layout = frame.planned() }
+
   left = layout.min() else panic("a picture has edges")
   layout.map(column => column - left)
 }
 
 fn Frame.new(picture: Picture, label_widths: [Int]) -> Frame {
-  empty = List.filled(picture.edge_count, List<Stretch>())
-  var frame = Frame { shape: shape_system(picture), leaving: empty, arriving: empty }
-  for index, amount in picture.amounts {
-    span = amount.span() else continue
-    stretch = Stretch {
-      from: span.from,
-      to: span.to,
-      min_width: frame.min_width(picture, amount, label_widths[index]),
-      is_part: amount.place is :part(_),
-      is_filled: amount.fill is not none,
-    }
-
-    frame.leaving[span.from].push(stretch)
-    frame.arriving[span.to].push(stretch)
-  }
-
+  var frame = Frame { places: places_of(picture) }
   for gap in picture.bars.filter_map(bar => picture.gap_after(bar)) {
     if frame.must_meet(gap.from, gap.to) { frame.arrow_ends.add(gap.from) }
+  }
+
+  own = List.filled_by(
+    label_widths.size,
+    at => frame.min_width(picture, picture.amounts[at], label_widths[at]),
+  )
+  var stretches = List<Stretch>()
+  for index, min_width in picture.widest_by_fill(own) {
+    amount = picture.amounts[index]
+    Span { from, to } = amount.span() else continue
+    stretches.push(Stretch {
+      from,
+      to,
+      min_width,
+      is_part: amount.place is :part(_),
+      fill: amount.fill,
+    })
+  }
+
+  frame.with_stretches(stretches)
+}
+
+fn Frame.with_stretches(self, stretches: [Stretch]) -> Frame {
+  empty = List.filled(@places.size, List<Stretch>())
+  var frame = Frame { places: @places, arrow_ends: @arrow_ends, leaving: empty, arriving: empty }
+  for stretch in stretches {
+    frame.leaving[stretch.from].push(stretch)
+    frame.arriving[stretch.to].push(stretch)
   }
 
   frame
@@ -70,9 +89,13 @@ fn Frame.min_width(self, picture: Picture, amount: Amount, label_width: Int) -> 
   max(part_width, if label_width == 0 { fill_width + 1 } else { spaced + 2 * fill_width })
 }
 
-fn Frame.must_meet(self, a: Edge, b: Edge) -> Bool {
-  @shape.implies(distance_terms(Span { from: a, to: b }))
+fn places_of(picture: Picture) -> List<Int> {
+  shape = shape_system(picture)
+  var places = Map<Formula, Int>()
+  List.filled_by(picture.edge_count, edge => places.get_or_insert(shape.formula(:edge(edge)), edge))
 }
+
+fn Frame.must_meet(self, a: Edge, b: Edge) -> Bool { @places[a] == @places[b] }
 
 // Returns an edge that is in the way: one that this would newly line up with, or else one of the
 // two would be under the other's arrow.
@@ -82,13 +105,20 @@ fn Frame.obstacle(self, edge: Edge, column: Int, taken: Taken) -> Edge? {
   try (try taken.get(column - 1)).first_where(other => @arrow_ends.has(other))
 }
 
-// Puts each edge in the first column that leaves room for what ends there, and lines up nothing
-// new.
-fn Frame.packed(self) -> List<Int> {
-  var layout = List.filled(@leaving.size, 0), taken: Taken = Map()
-  for edge in @placing_order() {
-    var column = @first_column(edge, layout)
-    while @obstacle(edge, column, taken) is not none { column += 1 }
+// Returns the nearest column from `column` on, to the right or the left, where nothing is in the
+// way.
+fn Frame.clear_column(self, edge: Edge, column: Int, step: Int, taken: Taken) -> Int {
+  var clear = column
+  while @obstacle(edge, clear, taken) is not none { clear += step }
+  clear
+}
+
+// Puts each edge in the first column from its `start` on that leaves room for what ends there, and
+// lines up nothing new.
+fn Frame.packed(self, start: [Int]) -> List<Int> {
+  var layout = copy start, taken: Taken = Map()
+  for edge in @placing_order(start) {
+    column = @clear_column(edge, @first_column(edge, layout), 1, taken)
     layout[edge] = column
     taken.get_or_insert(column, []).push(edge)
   }
@@ -97,13 +127,14 @@ fn Frame.packed(self) -> List<Int> {
 }
 
 fn Frame.first_column(self, edge: Edge, layout: [Int]) -> Int {
-  @arriving[edge].map(stretch => layout[stretch.from] + stretch.min_width).max() else 0
+  needed = @arriving[edge].map(stretch => layout[stretch.from] + stretch.min_width).max()
+  max(layout[edge], needed else 0)
 }
 
 // Returns the edges from left to right. Of two that want one column, the second is pushed aside.
 // That had better be one with room to spare after it, and failing that, not a fill's.
-fn Frame.placing_order(self) -> List<Edge> {
-  earliest = @earliest_columns()
+fn Frame.placing_order(self, start: [Int]) -> List<Edge> {
+  earliest = @earliest_columns(start)
   edges = List.filled_by(earliest.size, edge => Edge(edge)).sorted_by(edge => earliest[edge])
   var latest = copy earliest
   for edge in edges.reversed() {
@@ -111,14 +142,18 @@ fn Frame.placing_order(self) -> List<Edge> {
   }
 
   edges.sorted_by(edge => {
-    (earliest[edge], latest[edge] > earliest[edge], not @arriving[edge].any(it => it.is_filled))
+    (
+      earliest[edge],
+      latest[edge] > earliest[edge],
+      not @arriving[edge].any(it => it.fill is not none),
+    )
   })
 }
 
 // Returns where the edges would be if any of them could share a column. Every stretch was typed
 // from left to right, so none leads back to its start, and this ends.
-fn Frame.earliest_columns(self) -> List<Int> {
-  var layout = List.filled(@leaving.size, 0)
+fn Frame.earliest_columns(self, start: [Int]) -> List<Int> {
+  var layout = copy start
   loop {
     before = copy layout
     for edge in 0..layout.size { layout[edge] = @first_column(edge, layout) }
@@ -129,7 +164,7 @@ fn Frame.earliest_columns(self) -> List<Int> {
 // Packing to the left stretches a bar that lines up only at its right end, so this draws the left
 // edge of each part in. Every move narrows a part and widens none, so this ends.
 fn Frame.tightened(self, take layout: List<Int>) -> List<Int> {
-  parts = @leaving.flat_map(stretches => stretches.filter(stretch => stretch.is_part))
+  parts = @stretches().filter(stretch => stretch.is_part)
   loop {
     before = copy layout
     for part in parts {
@@ -140,8 +175,6 @@ fn Frame.tightened(self, take layout: List<Int>) -> List<Int> {
   }
 }
 
-fn Stretch.spare_room(self, layout: [Int]) -> Int { layout[@to] - layout[@from] - @min_width }
-
 // Moves the part's left edge to the right, by the least distance that lines up nothing new.
 fn Frame.narrowed(self, part: Stretch, layout: [Int]) -> List<Int>? {
   for distance in 1..=part.spare_room(layout) {
@@ -150,7 +183,7 @@ fn Frame.narrowed(self, part: Stretch, layout: [Int]) -> List<Int>? {
 
     var moved = copy layout
     for edge in moving { moved[edge] += distance }
-    if not @adds_alignment(moved) { return moved }
+    if @first_clash(moved) is none { return moved }
   }
 
   none
@@ -175,12 +208,74 @@ fn Frame.followers(self, first: Edge, distance: Int, layout: [Int]) -> Set<Edge>
   moving
 }
 
-fn Frame.adds_alignment(self, layout: [Int]) -> Bool {
+// `edge` has `obstacle` in its way. `taken` has the edges before it, which are clear of each other.
+data Clash { edge: Edge, obstacle: Edge, taken: Taken }
+
+fn Frame.first_clash(self, layout: [Int]) -> Clash? {
   var taken: Taken = Map()
   for edge, column in layout {
-    if @obstacle(edge, column, taken) is not none { return true }
+    if @obstacle(edge, column, taken) is some(obstacle) { return Clash { edge, obstacle, taken } }
     taken.get_or_insert(column, []).push(edge)
   }
 
-  false
+  none
+}
+
+fn Frame.stretches(self) -> List<Stretch> { @leaving.flat_map(stretches => stretches) }
+
+// Returns the least and the most room that each fill's parts have to spare.
+fn Frame.fill_ranges(self, layout: [Int]) -> Map<Text, (Int, Int)> {
+  var ranges = Map<Text, (Int, Int)>()
+  for stretch in @stretches() {
+    spare = stretch.spare_room(layout)
+    edit range = ranges.get_or_insert(stretch.fill else continue, (spare, spare))
+    range = (min(range.0, spare), max(range.1, spare))
+  }
+
+  ranges
+}
+
+// Returns the most that two parts with one fill differ in width.
+fn Frame.unevenness(self, layout: [Int]) -> Int {
+  @fill_ranges(layout).map((_, range) => range.1 - range.0).max() else 0
+}
+
+fn Frame.cost(self, layout: [Int]) -> Int {
+  @stretches().sum(stretch => stretch.price() * stretch.spare_room(layout))
+}
+
+// Packs from a plan, which shares out each length among a fill's parts. Pushing edges aside may
+// undo that, or waste room, so the plan is then given a gap between two that clash, and tried
+// again. Only so many pairs can clash, and a plan with no clash needs no pushing, so this ends.
+fn Frame.planned(self) -> List<Int> {
+  var plan = Plan.new(@stretches(), @leaving.size), found = List<List<Int>>()
+  loop {
+    start = plan.columns()
+    if found.any(layout => @cost(layout) < @cost(start)) { break }
+
+    layout = @widened(start).packed(start)
+    if @unevenness(layout) <= 1 { found.push(layout) }
+    plan = @with_gap(plan, start, @first_clash(start) else break)
+  }
+
+  best = found.min_by(it => (@cost(it), @unevenness(it))) else panic("the last plan is even")
+  @widened(best).tightened(best)
+}
+
+// Returns the frame in which no part can be narrower than the narrowest with its fill in `layout`.
+fn Frame.widened(self, layout: [Int]) -> Frame {
+  ranges = @fill_ranges(layout)
+  var stretches = @stretches()
+  for edit stretch in stretches { stretch.min_width += ranges[stretch.fill else continue].0 }
+  @with_stretches(stretches)
+}
+
+// Puts the edge on whichever side of its obstacle costs less. The two are in different columns or
+// needn't meet, so they can be parted on one side at least.
+fn Frame.with_gap(self, plan: Plan, start: [Int], clash: Clash) -> Plan {
+  Clash { edge, obstacle, taken } = clash
+  right = @clear_column(edge, start[edge], 1, taken) - start[obstacle]
+  left = start[obstacle] - @clear_column(edge, start[edge], -1, taken)
+  plans = [plan.with_gap(obstacle, edge, right), plan.with_gap(edge, obstacle, left)]
+  plans.filter_map(it => it).min_by(it => @cost(it.columns())) else panic("edges can be parted")
 }

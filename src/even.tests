@@ -11,9 +11,9 @@ test "a part is 8 columns, whatever its amount" {
     == ["[#######|   1   | 99999 |       |## ? ##|🍎🍎🍎 ]"]
 }
 
-test "a long label gets just enough room, and widens no other part" {
+test "a long label gets just enough room, and widens only the parts with its fill" {
   expect redrawn(["[100000|?]"]) == ["[ 100000 |   ?   ]"]
-  expect redrawn(["[#100#|#1000#|#|?]"]) == ["[# 100 #|# 1000 #|#######|   ?   ]"]
+  expect redrawn(["[#100#|#1000#|#|?]"]) == ["[# 100 ##|# 1000 #|########|   ?   ]"]
   expect redrawn(["[🍎12🍎|?]"]) == ["[🍎 12 🍎|   ?   ]"]
   expect redrawn(["[12公斤|?]"]) == ["[ 12 公斤 |   ?   ]"]
 }
@@ -36,7 +36,8 @@ test "edges that weren't lined up are kept apart, whichever amount is larger" {
 
 test "edges that must meet needn't be kept apart, and aren't brought together" {
   expect redrawn(["[#|5|?]", "[##|  5]"]) == ["[#######|   5   |   ?   ]", "[#######|   5   ]"]
-  expect redrawn(["[#1000#|?]", "[#]"]) == ["[# 1000 #|   ?   ]", "[#######]"]
+  expect redrawn(["[#|#|?]", "[ 5 ]", "[5   ]"])
+    == ["[#######|#######|   ?   ]", "[       5       ]", "[   5    ]"]
 }
 
 test "an edge is kept from under an arrow's tip, or the arrow's bar is pushed past it" {
@@ -79,4 +80,41 @@ test "a brace grows, so that a part needn't" {
     `{------------- ? --------------|-- 5 ---}`,
     `                               [        ]`,
   ]
+}
+
+// Returns the widths of the parts of each bar.
+fn widths(lines: [Str]) -> List<List<Int>> {
+  redrawn(lines)
+    .map(line => line.trim().trim_chars(ascii_set("[]")).split('|').map(it => it.size + 1))
+}
+
+fn bar(fill: Str, count: Int, width: Int) -> Text {
+  "[{List.filled(count, fill.repeat(width - 1)).join("|")}]"
+}
+
+test "a length is shared out among a fill's parts, and the other bar stays narrow" {
+  (more, fewer) = (each(2..=12), each(1..=11))
+  if fewer >= more { return }
+  [top, bottom, _] = widths([
+    bar("#", more, 2 * fewer),
+    bar("=", fewer, 2 * more),
+    "[?{" ".repeat(2 * more * fewer - 2)}]",
+  ]) else panic("three bars")
+  expect top.all(width => width == 8)
+  share = 8 * more / fewer
+  expect bottom.all(width => share <= width <= (8 * more).ceil_div(fewer))
+}
+
+test "a fill that is stretched in one bar is as wide in the others" {
+  expect widths(["[#|#|#|#]", "[=======]", "[========|?]"])[2] == [32, 8]
+}
+
+test "a blank part is stretched sooner than a fill that is used elsewhere" {
+  expect widths(["[#|#|#|#]", "[? |=|==]"])[1] == [15, 8, 9]
+  expect widths(["[#|#|#]", "[? |==]", "[====]"]) == [[8, 8, 8], [15, 9], [9]]
+}
+
+test "a fill's parts may differ by a column to keep an edge clear, but not by two" {
+  expect widths(["[#|#]", "[==|==|?]"])[1] == [9, 8, 8]
+  expect widths(["[#|#|?]", "[==|====]", "[xxxx|xxxxx]"]) == [[8, 8, 8], [10, 9], [9, 8]]
 }

@@ -133,7 +133,7 @@ fn Search.new(
   // Equal parts share a sum, as do equal labels.
   var seen = Set<(Formula, Fraction?)>()
   for index in amounts {
-    formula = search.system.formula(index)
+    formula = search.system.formula(:amount(index))
     label = picture.amounts.get(index)?.number
     if seen.has((formula, label)) { continue }
     seen.add((formula, label))

@@ -291,6 +291,29 @@ fn is_positive_sum(terms: [Term]) -> Bool {
   terms.size > 0 and terms.all(term => term.times.sign() > 0 and term.unknown is not :edge(_))
 }
 
+// Rearranges the system so that `cost`, a positive sum of amounts, is as low as it can be with no
+// amount below 0. It has to have been made positive with a floor of 0, and it stays so.
+//
+// This is the rest of the simplex method, again with Bland's rule.
+pub fn System.minimize(edit self, cost: [Term]) {
+  var prices = @reduced(cost)
+  loop {
+    saving = prices.first_where(it => it.unknown is :amount(_) and it.times.sign() < 0) else return
+    var limits = @rows.filter_map(row => (try row.limit_on(saving.unknown), row.subject))
+    limits.sort_by(((_, subject)) => subject.rank())
+    limits.sort_with((a, b) => a.0.compare(b.0) < 0)
+    @change_subject(limits[0].1, saving.unknown)
+    prices = @reduced(prices)
+  }
+}
+
+// Returns how far a free unknown can rise from 0 before it brings this row's amount down to 0.
+fn Row.limit_on(self, free: Unknown) -> Fraction? {
+  times = try times_of(@terms, free)
+  if @subject is :edge(_) or times.sign() < 0 { return none }
+  Fraction.of((times_of(@terms, :one) else Integer.from_int(0)).neg(), times)
+}
+
 // Frees `subject`, and uses its row for `next`, which has to be in that row.
 fn System.change_subject(edit self, subject: Unknown, next: Unknown) {
   claim every values: Values {
@@ -323,7 +346,7 @@ fn Row.exchange(self, values: Values) -> (Unknown, Unknown)? {
 pub fn System.free(edit self, amount: Size, values: Values) {
   if @is_free(amount) { return }
 
-  var others = @formula(amount).terms.filter_map(term => {
+  var others = @formula(:amount(amount)).terms.filter_map(term => {
     if term.unknown is :amount(index) { index } else { none }
   })
 
@@ -335,14 +358,15 @@ pub fn System.is_free(self, amount: Size) -> Bool {
   @rows.all(row => row.subject != :amount(amount))
 }
 
-// An amount as the total of some free unknowns' terms, over a positive `divisor`.
+// An unknown as the total of some free ones' terms, over a positive `divisor`. Two unknowns have
+// the same formula just if the system makes them equal.
 pub data Formula { terms: List<Term>, divisor: Integer }
 
 pub fn Formula.times_of(self, unknown: Unknown) -> Integer? { times_of(@terms, unknown) }
 
-pub fn System.formula(self, amount: Size) -> Formula {
-  row = @rows.first_where(row => row.subject == :amount(amount))
-    else return Formula { terms: [term(1, :amount(amount))], divisor: Integer.from_int(1) }
+pub fn System.formula(self, unknown: Unknown) -> Formula {
+  row = @rows.first_where(row => row.subject == unknown)
+    else return Formula { terms: [term(1, unknown)], divisor: Integer.from_int(1) }
   others = row.terms.filter(term => term.unknown != row.subject)
   Formula { terms: multiplied(others, Integer.from_int(-1)), divisor: row.subject_times() }
 }

@@ -52,3 +52,27 @@ test "names amounts that can't all be positive, though neither is fixed" {
   var system = system_of([(1, 1, 0)])
   expect system.make_positive(Integer.from_int(1)) == [0, 1]
 }
+
+test "the least cost is the least at any corner" {
+  // x + 2y is at least c, and 3x + y is at least d. The other two amounts are what is to spare.
+  (c, d, x_cost, y_cost) = (each(0, 5, 30), each(0, 15), each(1..5), each(1..5))
+  var system = System.new()
+  system.add([term(1, :amount(0)), term(2, :amount(1)), term(-1, :amount(2)), term(-c, :one)])
+  system.add([term(3, :amount(0)), term(1, :amount(1)), term(-1, :amount(3)), term(-d, :one)])
+  floor = Integer.from_int(0)
+  expect system.make_positive(floor) is none
+  system.minimize([term(x_cost, :amount(0)), term(y_cost, :amount(1))])
+
+  // Each corner is at a whole number of halves.
+  var least = Int.max_value()
+  for x in 0..=60 {
+    for y in 0..=60 {
+      if x + 2 * y >= 2 * c and 3 * x + y >= 2 * d { least = min(least, x_cost * x + y_cost * y) }
+    }
+  }
+
+  values = system.solution(4, 0, unknown => floor_of(unknown, floor))
+  cost = values.amounts[0].mul_int(x_cost).add(values.amounts[1].mul_int(y_cost))
+  expect values.amounts.all(it => it.sign() >= 0)
+    and Fraction.of(cost, values.one) == over(least, 2)
+}

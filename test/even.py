@@ -22,8 +22,8 @@ PIECES = r"\[.*\]|<.*?>|\{.*?\}"
 
 
 def stretches(text, drawing):
-    """Returns (left, right, is_part, least width, drawn width) for each part and brace, and the edges
-    at which an arrow touches a bar. Edges go by their columns in `text`."""
+    """Returns (left, right, is_part, least width, drawn width, fill) for each part and brace, and the
+    edges at which an arrow touches a bar. Edges go by their columns in `text`."""
     found, arrow_ends = [], set()
     openers = [drawn[0][0] for drawn in re.finditer(PIECES, text) for _ in drawn[0].split("|")]
     touching = [
@@ -36,52 +36,57 @@ def stretches(text, drawing):
     for ((right, left), _, _), ((end, start), fill, label), opener, touches in pieces:
         spaced = len(f"| {label or ''} ")
         least = max(8, spaced + 2 * bool(fill)) if opener == "[" else spaced + 2 + touches
-        found.append((left, right, opener == "[", least, end - start))
+        found.append((left, right, opener == "[", least, end - start, fill))
         if touches:
             arrow_ends.add(left)
     return found, arrow_ends
 
 
-def fill_widths(drawing):
+def spreads(parts):
+    """Takes (fill, width) pairs, and returns the most that each fill's widths differ."""
     widths = {}
-    for (end, start), fill, _ in read_apart(drawing)[0]:
-        if fill:
-            widths.setdefault(fill, []).append(end - start)
-    return widths
+    for fill, width in parts:
+        widths.setdefault(fill, []).append(width)
+    return {fill: max(found) - min(found) for fill, found in widths.items() if fill}
 
 
 def joined_edges(found):
     """Returns the edges that parts lead to from the first, in the order that they're reached."""
     edges = [found[0][0]]
     for edge in edges:
-        for left, right, is_part, _, _ in found:
+        for left, right, is_part, *_ in found:
             if is_part and edge in (left, right):
                 edges += [other for other in (left, right) if other not in edges]
     return edges
 
 
 def can_be_narrower(text, found, arrow_ends, edges):
-    """Could some part be narrower, with none wider and nothing new lined up, even with an arrow?"""
+    """Could some part be narrower, with none wider, no fill less even, and nothing new lined up, even
+    with an arrow?"""
+    drawn_spreads = spreads((fill, drawn) for *_, drawn, fill in found)
     amounts = read(text)
     may_share = functools.cache(lambda a, b: must_meet(amounts, a, b) and must_meet(amounts, b, a))
 
     def search(columns):
         if any(columns[end] + 1 in columns.values() for end in arrow_ends if end in columns):
             return False
-        narrower = False
-        for left, right, is_part, least, drawn in found:
+        narrower, widths = False, []
+        for left, right, is_part, least, drawn, fill in found:
             if left in columns and right in columns:
                 width = columns[right] - columns[left]
                 if width < least or (is_part and width > drawn):
                     return False
                 narrower = narrower or (is_part and width < drawn)
+                widths.append((fill, width))
+        if any(spread > drawn_spreads[fill] for fill, spread in spreads(widths).items()):
+            return False
         if len(columns) == len(edges):
             return narrower
 
         edge = edges[len(columns)]
         choices = next(
             [columns[near] + sign * width for width in range(least, drawn + 1)]
-            for left, right, is_part, least, drawn in found
+            for left, right, is_part, least, drawn, _ in found
             for near, far, sign in ((left, right, 1), (right, left, -1))
             if is_part and far == edge and near in columns
         )
@@ -100,7 +105,25 @@ def labels_of(drawing):
     return [label for _, _, label in pieces], sorted(label for _, _, label in totals)
 
 
-def check(text):
+def tangled_picture(rng):
+    """Has bars of one length that are mostly filled, some with their inner edges out of line."""
+    sizes, length, lines = dict(zip("#=x", rng.sample(range(1, 7), 3))), rng.choice([6, 8, 12]), []
+    for _ in range(rng.randint(2, 4)):
+        line, at, usual, shift = "[", 0, rng.choice("#=x"), rng.choice([0, 0, 1, 2])
+        while at < length:
+            fill = usual if rng.random() < 0.75 else rng.choice("#=x ")
+            size = sizes.get(fill) or rng.randint(1, 4)
+            if at + size > length:
+                fill, size = " ", length - at
+            at += size
+            label = str(size * 500) if rng.random() < 0.2 else ""
+            line += label.center(at * 12 + shift * (at < length) - len(line), fill) + "|"
+        lines.append(line[:-1] + "]")
+    brace = "<" + str(length * 500).center(length * 12 - 1, "-") + ">"
+    return "\n".join([lines[0] + " } ?", *lines[1:], brace])
+
+
+def check(text, is_tangled):
     scaled, even = (run(text, "--variants", "6", *option) for option in ([], ["--even"]))
     assert (even.returncode, even.stderr) == (scaled.returncode, scaled.stderr)
     solved, *variants = even.stdout.split("\nVariant ")
@@ -122,22 +145,22 @@ def check(text):
         shape = re.sub(r"\d", "0", drawing)
         assert shapes.setdefault(lengths, shape) == shape
 
-        for widths in fill_widths(drawing).values():
-            assert max(widths) - min(widths) <= 1
-
         found, arrow_ends = stretches(text, drawing)
-        assert all(drawn >= least for _, _, _, least, drawn in found)
+        assert all(drawn >= least for *_, least, drawn, _ in found)
+        assert max(spreads((fill, drawn) for *_, drawn, fill in found).values(), default=0) <= 1
         edges = joined_edges(found)
         is_joined = all(left in edges for left, *_ in found)
-        assert not (is_joined and can_be_narrower(text, found, arrow_ends, edges))
-    return "joined" if is_joined else "apart"
+        assert is_tangled or not (is_joined and can_be_narrower(text, found, arrow_ends, edges))
+    return "tangled" if is_tangled else "joined" if is_joined else "apart"
 
 
-counts = {"no answer": 0, "joined": 0, "apart": 0}
+counts = {"no answer": 0, "joined": 0, "apart": 0, "tangled": 0}
 for seed in range(int(sys.argv[1]) if len(sys.argv) > 1 else 600):
-    for picture in random_picture(random.Random(seed)), crowded_picture(random.Random(seed)):
+    # The second solver is slow on a tangled picture, so there are fewer of those.
+    for make in [random_picture, crowded_picture] + [tangled_picture] * (seed % 5 == 0):
+        picture = make(random.Random(seed))
         try:
-            counts[check(picture)] += 1
+            counts[check(picture, is_tangled=make is tangled_picture)] += 1
         except Exception:
             print(f"seed {seed}:\n{picture}")
             raise

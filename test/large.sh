@@ -32,6 +32,16 @@ expect_answer 3
 { seq 100 | while read -r n; do echo "[$(repeat "$n" ' ')$((n + 100))]"; done; echo '[  ? ]'; } > in
 expect_answer 101
 
+# With --even, two fills have to share out a length, with all of those ends in their way.
+seq 100 | while read -r n; do echo "[$(repeat $((n + 9)) ' ')$((n + 100))]"; done > in
+printf '[##|##|##] } 30\n[=?=|====]\n' >> in
+expect_answer 15
+
+# 300 parts have to be stretched over 301.
+echo "[$(repeat 300 "$(repeat 299 '#')|")$(repeat 299 '#')] } 90300" > in
+echo "[=?$(repeat 299 "$(repeat 298 =)|==")$(repeat 298 =)]" >> in
+expect_answer 301
+
 echo '[ 30 | ? ] } 101' > in
 "$PROGRAM" --variants 1000 in > out
 [ "$(grep '^Variant ' out | cut -d = -f 2 | sort -u | wc -l)" -eq 1000 ]
