@@ -1,7 +1,9 @@
 # Notes
 
 ## Open questions
-None.
+- **Does the `½` in `1½` count by itself?** The ticket on stale numbers doesn't say. Here it does, as
+  the `1/2` in `1 1/2` always has, so `1½` is refused if a label is 0.5. The alternative accepts more
+  stories, but would let `page 1 ½ of it` go stale.
 
 ## Rules that must always hold
 1. Amounts come from labels, matching fills and aligned edges. Drawing a part wider or narrower
@@ -44,8 +46,8 @@ None.
 - Only 0 to 9 are digits in a story, and only one `,` `.` or `/` joins two of them, so `12...30` is two
   numbers. `12,30` is one run that equals no label, and is printed as typed.
 - Thousands with spaces are taken whole, as those with commas are, so `1 200 000` isn't 1200. In a
-  mixed number the whole and the fraction also count by themselves, so `1½` is refused if a label is
-  0.5. The space in either may be of any kind, but not a tab.
+  mixed number the whole and the fraction also count by themselves. The space in either may be of any
+  kind, but not a tab.
 - A story's braces can't have spaces in them, so `{ 12 }` is refused. A `>` with no words prints an
   empty line, with no indent.
 - A label is whole, and so can be held, by its value: `$50.00!` can be. `12 !` and `12! kg` are refused.

@@ -251,7 +251,8 @@ proved that these checks can't be skipped, and that they're enough.
   original's numbers either. Where all of the bars are joined by edges that line up, a search finds no
   narrower way to draw the simpler test pictures, but REVIEWS.md has a picture that could be narrower.
   Where they aren't joined, or several fills are tangled together, a part can now and then be wider
-  than it needs to be.
+  than it needs to be. That a fill's parts differ by a column only for the reasons above is tested
+  on examples alone.
 
 The tests use made-up pictures with hidden answers. test/oracle.py has a second reader and solver,
 which judge the built program's verdicts and compare each of its drawings with the original.

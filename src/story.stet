@@ -81,9 +81,8 @@ fn refusal(message: Str) -> Mistake { Mistake { at: none, message } }
 
 // Returns where the words first have the number of a label that isn't held, and what to do.
 fn find_stale(words: Str, picture: Picture) -> (Int, Text)? {
-  numeral = try numerals.all_in(words)
-    .first_where(it => { is_label(it.value, picture) and not picture.holds(it.value) })
-
+  found = numerals.all_in(words)
+  numeral = try found.first_where(it => is_label(it.value, picture) and not picture.holds(it.value))
   typed = "{words[numeral.from..numeral.to]}"
   braced = if labels.read_number(typed) is none {
     picture.notation.number(numeral.value)
@@ -91,10 +90,8 @@ fn find_stale(words: Str, picture: Picture) -> (Int, Text)? {
     typed
   }
 
-  (
-    numeral.from,
-    "{typed} is a label, which a variant changes, so write \{{braced}} or spell it out",
-  )
+  advice = "{typed} is a label, which a variant changes, so write \{{braced}} or spell it out"
+  (numeral.from, advice)
 }
 
 // Returns the number that is written, if some label has it.
