@@ -1,34 +1,27 @@
 # Notes
 
-## Open questions
-- **Does the `½` in `1½` count by itself?** The ticket on stale numbers doesn't say. Here it does, as
-  the `1/2` in `1 1/2` always has, so `1½` is refused if a label is 0.5. The alternative accepts more
-  stories, but would let `page 1 ½ of it` go stale.
-
 ## Rules that must always hold
 1. Amounts come from labels, matching fills and aligned edges. Drawing a part wider or narrower
    changes nothing, as long as the same edges line up. Nor does a character that can't be seen.
-2. A picture with too little information is never given an answer.
-3. An answer is exact, and fits the whole picture with every part and brace more than 0.
-4. A picture that does determine one positive answer is never turned down.
-5. Every variant is the original problem with new numbers, except that a held number never changes.
-   It has one positive whole-number answer, which satisfies all of its braces exactly.
-6. A redrawn picture says what the original said: no more, and no less.
-7. Every line of a worked solution is true, and it ends at the answer.
-8. The report's first line and the exit code are the verdict's, and a variant's heading in the report
+2. A picture is answered just when it determines one positive answer, so one with too little
+   information never is. The answer is exact, and fits the whole picture with every part and brace
+   more than 0. Neither the story nor holding has a say in the verdict or the answer.
+3. Every line of a worked solution is true, and it ends at the answer.
+4. The report's first line and the exit code are the verdict's, and a variant's heading in the report
    or the key has its own answer. The paper has no verdict, answer or working.
-9. For one picture, count and seed, and with or without `--even`, question k is one problem
-   everywhere: its story has its drawing's numbers, the key solves that drawing, and it's the report's
-   variant k.
-10. Neither the story nor holding changes a picture's verdict or answer.
-11. Holding doesn't leave fewer variants than there could be, where one or two numbers change, the
-    labels fix every part, and everything lies within a held total of 360 or less.
-12. With `--even`, widths tell nothing of the amounts: two variants of a picture have their edges in
-    the same columns whenever their labels are equally long.
-13. `--even` changes no verdict, number, story, answer or exit code, and no variant is lost by it.
-14. The `<` of an arrow that touches its bar is never drawn in an edge's column.
-15. In every variant, a label that was less than another is still less, even if either is held.
-16. With `--even`, parts with one fill differ in width by one column at most.
+5. A redrawn picture says what the original said: no more, and no less. So the `<` of an arrow that
+   touches its bar is never drawn in an edge's column.
+6. Every variant is the original problem with new numbers, except that a held number never changes. A
+   label that was less than another is still less, even if either is held. The variant has one
+   positive whole-number answer, which satisfies all of its braces exactly.
+7. Holding doesn't leave fewer variants than there could be, where one or two numbers change, the
+   labels fix every part, and everything lies within a held total of 360 or less.
+8. For one picture, count and seed, question k is one problem everywhere: its story has its drawing's
+   numbers, the key solves that drawing, and it's the report's variant k. With `--even` there are the
+   same questions, stories, answers, verdict and exit code.
+9. With `--even`, widths tell nothing of the amounts: two variants of a picture have their edges in
+   the same columns whenever their labels are equally long. Parts with one fill differ in width by one
+   column at most.
 
 ## Other rules that a user would notice
 - A picture whose answer is 3.5 or 10/3 is answered, with a remark that it isn't whole.
@@ -46,8 +39,8 @@
 - Only 0 to 9 are digits in a story, and only one `,` `.` or `/` joins two of them, so `12...30` is two
   numbers. `12,30` is one run that equals no label, and is printed as typed.
 - Thousands with spaces are taken whole, as those with commas are, so `1 200 000` isn't 1200. In a
-  mixed number the whole and the fraction also count by themselves. The space in either may be of any
-  kind, but not a tab.
+  mixed number the whole and the fraction also count by themselves, so `1½` is refused if a label is
+  0.5. The space in either may be of any kind, but not a tab.
 - A story's braces can't have spaces in them, so `{ 12 }` is refused. A `>` with no words prints an
   empty line, with no indent.
 - A label is whole, and so can be held, by its value: `$50.00!` can be. `12 !` and `12! kg` are refused.
