@@ -1,9 +1,9 @@
+import ./helpers { equal_parts, solution_of, solved, solved_sketch }
 import ./sketches { sketch }
 import ./solver
 
 fn redrawn(lines: [Str]) -> Text {
-  drawn = reader.read(lines.join("\n"))
-  :one_answer(solution) = solver.solve(drawn) else return "no answer"
+  (drawn, solution) = solved(lines.join("\n"))
   draw_lines(drawn, scale_columns(drawn, solution.example)).join("\n")
 }
 
@@ -74,11 +74,6 @@ type PartSize = Int where 1 <= it <= 5000
 // Some parts of one size, side by side.
 data Run { count: PartCount, size: PartSize }
 
-// The first part has the label.
-fn Run.typed(self, fill: Str, label: Str) -> Text {
-  "{fill} {label} {fill}" + "|{fill}".repeat(@count - 1)
-}
-
 test "every edge is drawn within a tenth of the width of its true place" (
   known: List<Run>,
   asked: Run,
@@ -87,14 +82,14 @@ test "every edge is drawn within a tenth of the width of its true place" (
   unit = each("", " stickers")
   var parts = List<Text>(), places: List<Int> = [0]
   for at, run in known.first_items(4) + [asked] {
-    parts.push(run.typed(["#", "=", "x", "o", "+"][at], "{run.size}{unit}"))
+    parts.push(equal_parts(["#", "=", "x", "o", "+"][at], "{run.size}{unit}", run.count))
     for _ in 0..run.count { places.push(places[places.size - 1] + run.size) }
   }
 
   // What is asked for is the last run's parts, or else a brace across the gap where they would be.
   total = places[places.size - 1]
   _ = parts.pop()
-  var top = "[{(parts + [asked.typed("*", "?".pad_end(12))]).join("|")}]"
+  var top = "[{(parts + [equal_parts("*", "?".pad_end(12), asked.count)]).join("|")}]"
   if is_gap and not parts.is_empty() {
     top = "[{parts.join("|")}]<----- ? ----->"
     places.remove_range(places.size - asked.count, places.size - 1)
@@ -111,8 +106,7 @@ test "every edge is drawn within a tenth of the width of its true place" (
 }
 
 test "the drawing that is read back is the indented one" {
-  drawn = reader.read("[ 5 ]\n\n[ ? ]")
-  :one_answer(solution) = solver.solve(drawn) else panic("the bars line up")
+  (drawn, solution) = solved("[ 5 ]\n\n[ ? ]")
   [top, gap, bottom] = draw(drawn, solution.example).text.lines() else panic("three lines")
   expect top.starts_with("  [ ") and gap == "" and bottom.starts_with("  [ ")
 }
@@ -140,7 +134,7 @@ fn read_in_order(text: Str) -> Picture {
 
 test "a redrawn picture says what the original said" (seed: Int, erased: u8) {
   var original = read_in_order(sketch(seed).typed(0))
-  :one_answer(solution) = solver.solve(original) else return
+  solution = solution_of(original) else return
   is_even = each(false, true)
   drawing = if is_even { draw_evenly(original, original) } else { draw(original, solution.example) }
   var again = read_in_order(drawing.text)
@@ -159,8 +153,7 @@ test "a redrawn picture says what the original said" (seed: Int, erased: u8) {
 }
 
 test "even parts with one fill differ by a column at most" (seed: Int) {
-  typed = reader.read(sketch(seed).typed(0))
-  if solver.solve(typed) is not :one_answer(_) { return }
+  (typed, _) = solved_sketch(seed) else return
   expect looks.fills_are_even(reader.read_rows(draw_evenly(typed, typed).text))
 }
 
@@ -201,7 +194,7 @@ test "an awkward name, fill or unit is refused, or else is redrawn" {
       odd = "{first}{second}"
       for text in ["{odd} [ 5 | ? ] } 9", "[{odd}|{odd} ? {odd}] } 9", "[ 5{odd} | ? ] } 9{odd}"] {
         drawn = reader.read(text) catch _ { continue }
-        :one_answer(solution) = solver.solve(drawn) else continue
+        solution = solution_of(drawn) else continue
         expect findings(draw(drawn, solution.example).picture) == findings(drawn)
         expect findings(draw_evenly(drawn, drawn).picture) == findings(drawn)
         redrawn_count += 1

@@ -1,6 +1,4 @@
-fn over(numerator: Int, denominator: Int) -> Fraction {
-  Fraction.from_int(numerator).div(Fraction.from_int(denominator))
-}
+import ./helpers { over }
 
 test "fractions are kept in their lowest terms" {
   expect over(6, -4).ratio_text() == "-3/2"

@@ -1,10 +1,8 @@
-import ./reader
-import ./solver
+import ./helpers { equal_parts, solved }
 
 // Returns the sizes of the amounts in each way that is found.
 fn sizes_for(text: Str, count: Size, seed: Int = 1) -> List<List<Int>> {
-  drawn = reader.read(text)
-  :one_answer(solution) = solver.solve(drawn) else panic("it has an answer")
+  (drawn, solution) = solved(text)
   find(drawn, solution, Integer.from_int(1), count, seed).map(values => {
     expect values.one == Integer.from_int(1)
     values.amounts.map(size => size.to_int() else panic("it's small"))
@@ -81,10 +79,6 @@ type Copies = Int where 1 <= it <= 12
 type Label = Int where 1 <= it <= 12
 type Rest = Int where 1 <= it <= 72
 
-fn parts(fill: Str, label: Str, copies: Int) -> Text {
-  "{fill} {label} {fill}" + "|{fill}".repeat(copies - 1)
-}
-
 // Tries every pair of labels for `copies.0` parts of the first, `copies.1` of the second and
 // `copies.2` of the answer.
 fn possible_answers(copies: (Int, Int, Int), labels: (Int, Int), total: Int) -> Set<Int> {
@@ -106,9 +100,9 @@ fn possible_answers(copies: (Int, Int, Int), labels: (Int, Int), total: Int) -> 
 
 fn expect_every_answer(copies: (Int, Int, Int), labels: (Int, Int), total: Int, seed: Int) {
   runs = [
-    parts("x", "?", copies.2),
-    parts("#", "{labels.0}", copies.0),
-    parts("=", "{labels.1}", copies.1),
+    equal_parts("x", "?", copies.2),
+    equal_parts("#", "{labels.0}", copies.0),
+    equal_parts("=", "{labels.1}", copies.1),
   ]
 
   answers = sizes_for("[{runs.join("|")}] } {total}!", 360, seed).map(sizes => sizes[0])

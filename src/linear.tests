@@ -1,3 +1,5 @@
+import ./helpers { over }
+
 // Each equation is a, b and c in ax + by = c.
 fn system_of(equations: [(Int, Int, Int)]) -> System {
   var system = System.new()
@@ -6,10 +8,6 @@ fn system_of(equations: [(Int, Int, Int)]) -> System {
   }
 
   system
-}
-
-fn over(numerator: Int, denominator: Int) -> Fraction {
-  Fraction.from_int(numerator).div(Fraction.from_int(denominator))
 }
 
 test "two equations agree with Cramer's rule" (a: i8, b: i8, c: i8, d: i8, e: i8, f: i8) {

@@ -1,4 +1,4 @@
-import ./solver
+import ./helpers { solved }
 
 fn complaint(text: Str) -> Text {
   _ = read(text, reader.read(text)) catch e { return "{e}" }
@@ -9,8 +9,7 @@ fn complaint(text: Str) -> Text {
 const sam = "[ $50 |###|## ? ##] } $1200"
 
 fn first_retelling(text: Str) -> List<Text> {
-  drawn = reader.read(text)
-  :one_answer(solution) = solver.solve(drawn) else panic("it has an answer")
+  (drawn, solution) = solved(text)
   read(text, drawn).retold(drawn, variants.make(drawn, solution, 1, 4)[0])
 }
 

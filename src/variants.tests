@@ -1,10 +1,9 @@
+import ./helpers { solved, solved_sketch }
 import ./meaning
 import ./reader
-import ./sketches { sketch }
 
 fn variants_of(text: Str, count: Size, seed: Int = 1) -> List<Variant> {
-  drawn = reader.read(text)
-  :one_answer(solution) = solve(drawn) else return []
+  (drawn, solution) = solved(text)
   make(drawn, solution, count, seed)
 }
 
@@ -120,8 +119,7 @@ test "a seed repeats its variants, and another gives others" {
 }
 
 test "every picture with an answer has variants, with its shape and all new numbers" (seed: Int) {
-  original = reader.read(sketch(seed).typed(0))
-  :one_answer(solution) = solve(original) else return
+  (original, solution) = solved_sketch(seed) else return
   for variant in make(original, solution, 2, seed) {
     expect variant.solution.answer != solution.answer
     expect variant.drawing.pairing.edges == drawing.draw(original, solution.example).pairing.edges
@@ -149,8 +147,7 @@ test "seeds differ even if no round number fits a held total" {
 }
 
 test "even variants have the same numbers and answers as those to scale" (seed: Int) {
-  original = reader.read(sketch(seed).typed(0))
-  :one_answer(solution) = solve(original) else return
+  (original, solution) = solved_sketch(seed) else return
   [scaled, even] = [false, true].map(is_even => {
     make(original, solution, 2, seed, is_even).map(variant => {
       (numbers_in(variant.drawing.text).sorted(), answer_of(variant))
@@ -161,8 +158,7 @@ test "even variants have the same numbers and answers as those to scale" (seed: 
 }
 
 test "an even drawing tells nothing of the original's numbers either" (seed: Int) {
-  original = reader.read(sketch(seed).typed(0))
-  :one_answer(solution) = solve(original) else return
+  (original, solution) = solved_sketch(seed) else return
   for variant in make(original, solution, 2, seed, is_even: true) {
     expect variant.drawing.text == drawing.draw_evenly(variant.renumbered, variant.renumbered).text
   }

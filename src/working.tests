@@ -1,13 +1,12 @@
 import ./equations
+import ./helpers { solution_of, solved_sketch }
 import ./meaning
 import ./reader
-import ./sketches
-import ./solver
 
 fn worked(lines: [Str]) -> Text {
   drawn = reader.read(lines.join("\n"))
   found = equations.of(drawn)
-  steps = if solver.solve(drawn) is :one_answer(solution) {
+  steps = if solution_of(drawn) is some(solution) {
     to_answer(found, solution.answer, drawn.notation)
   } else {
     to_contradiction(found, drawn.notation)
@@ -121,8 +120,7 @@ fn expect_true(equation: Str, letters: Map<Text, Fraction>) {
 }
 
 test "every equation and every line of the working is true" (seed: Int, has_errors: Bool) {
-  drawn = reader.read(sketches.sketch(seed, has_errors).typed(0))
-  :one_answer(solution) = solver.solve(drawn) else return
+  (drawn, solution) = solved_sketch(seed, has_errors) else return
   found = equations.of(drawn)
   var letters =
     Map.of(found.letters, it => (it.name, meaning.value_of(solution.example, it.amount)))
