@@ -49,6 +49,16 @@ test "an edge is kept from under an arrow's tip, or the arrow's bar is pushed pa
   ]
 }
 
+test "a later brace on a bar's line gets an arrow's room if it begins where the bar ends" {
+  expect redrawn(["[#]  <-2-> <-1200>", "[  1 | 2 ]", "[##########|  ?  ]"]) == [
+    `[#######]`,
+    `         {-- 2 --}`,
+    `        {- 1200 --}`,
+    `[   1    |   2   ]`,
+    `[#######|    ?    ]`,
+  ]
+}
+
 test "the edge that is pushed aside has room to spare, or else isn't a fill's" {
   expect redrawn(["[ 9|? ]", "[1|2|3]"])
     == ["[   9    |      ?       ]", "[   1   |   2   |   3   ]"]

@@ -32,6 +32,104 @@ test "an answer comes first, in the picture's unit" with scenarios {
   })
 }
 
+test "totals that pass bars by are solved, redrawn and renumbered" with scenarios {
+  with_tool(() => {
+    input = [
+      `Ann [ ? ]      } 30        }`,
+      `Ben [    ]     }     } 50  :`,
+      `Cy  [      ]         }     } 40`,
+    ].join("\n")
+
+    expect run_command("--variants 1", input: input) == printed("""
+      One answer: ? = 10
+
+      Equations
+        Let a be Ann.
+        Let b be Ben.
+        Let c be Cy.
+        (1)  a + b = 30   the total of Ann and Ben
+        (2)  a + c = 40   the total of Ann and Cy
+        (3)  b + c = 50   the total of Ben and Cy
+        ? = a
+
+      Worked solution
+        From (1):
+          b = 30 - a
+        From (2):
+          c = 40 - a
+        Put b = 30 - a and c = 40 - a into (3):
+          (30 - a) + (40 - a) = 50
+          70 - 2a = 50
+          2a = 20
+          a = 10
+        So ? = a = 10.
+
+      Closer to scale
+        Ann [    ?    ]                      }           }
+        Ben [                   ]            } 30  }     :
+        Cy  [                             ]        } 50  } 40
+
+      Variant 1 (? = 13)
+        Ann [     ?      ]                         }           }
+        Ben [                          ]           } 40  }     :
+        Cy  [                                   ]        } 63  } 49
+      """)
+  })
+}
+
+test "only the report's own drawing says that some sizes are open" with scenarios {
+  with_tool(() => {
+    input = [`Ann [      | 7 | 5 ]`, `Ben [      ]<--?--->`].join("\n")
+
+    expect run_command("--variants 1", input: input) == printed("""
+      One answer: ? = 12
+
+      Equations
+        Let a be part 1 of Ann.
+        Let b be Ben.
+        (1)  a = b   Ann and Ben line up
+        ? = 7 + 5
+
+      Worked solution
+        So ? = 7 + 5 = 12.
+
+      Closer to scale
+        Ann [         |      7      |    5    ]
+        Ben [         ]<--------- ? ---------->
+        // The picture leaves some sizes open, so this is one way that they could be.
+
+      Variant 1 (? = 16)
+        Ann [             |        10         |     6     ]
+        Ben [             ]<------------- ? -------------->
+      """)
+  })
+}
+
+test "a fraction stays one in the report, and becomes whole in a variant" with scenarios {
+  with_tool(() => {
+    input = `[###|###|# ? #] } 1/2 kg`
+    expect run_command("--variants 1", input: input) == printed("""
+      One answer: ? = 1/6 kg (not a whole number)
+
+      Equations
+        Let a be each # part.
+        (1)  3a = 1/2   the total of the bar on line 1
+        ? = a
+
+      Worked solution
+        From (1):
+          a = 1/6
+        So ? = a = 1/6.
+
+      Closer to scale
+        [#########|#########|### ? ###]  } 1/2 kg
+
+      Variant 1 (? = 2 kg)
+        [#########|#########|### ? ###]  } 6 kg
+      """)
+  })
+}
+
 test "too little information gets two answers that fit, and advice" with scenarios {
   with_tool(() => {
     expect refusal("Ann: [##|##]   }\nBen: [  ?   ]  } 30") == [
@@ -62,6 +160,49 @@ test "a picture that nothing positive fits says why" with scenarios {
       "  part 2 of A (line 1)",
       "  A (line 2)",
     ]
+  })
+}
+
+test "a contradiction is worked through, with no drawing" with scenarios {
+  with_tool(() => {
+    input = [`[ 3 |##|##| ? ]`, `<--- 8 --->`, `    <-4>`].join("\n")
+
+    report = printed("""
+      No answer: the picture contradicts itself.
+
+      Equations
+        Let a be each # part.
+        Let b be part 4 of the bar on line 1.
+        (1)  3 + 2a = 8   the brace on line 2
+        (2)  a = 4        the brace on line 3
+        ? = b
+
+      The contradiction
+        From (1):
+          2a = 5
+          a = 2.5
+        Put a = 2.5 into (2):
+          2.5 = 4
+        That can't be true.
+      """)
+
+    expect run_command("", input: input) == CommandResult { ..report, exit_code: 1 }
+  })
+}
+
+test "a part that would be negative gets only its equations" with scenarios {
+  with_tool(() => {
+    input = `[ $30 | ? ] } $20`
+    report = printed("""
+      No positive answer: part 2 of the bar on line 1 would have to be -$10.
+
+      Equations
+        Let a be part 2 of the bar on line 1.
+        (1)  30 + a = 20   the total of the bar on line 1
+        ? = a
+      """)
+
+    expect run_command("", input: input) == CommandResult { ..report, exit_code: 1 }
   })
 }
 

@@ -149,6 +149,18 @@ test "even parts with one fill share out the length that they have to reach" wit
   })
 }
 
+test "a length that doesn't share out evenly leaves parts a column apart" with scenarios {
+  with_tool(() => {
+    input = [`[###|###|###|###] } 48`, `[====|====|= ? =]`].join("\n")
+
+    expect run_command("--paper --even --variants 1", input: input) == printed("""
+      Question 1
+        [#######|#######|#######|#######]  } 72
+        [=========|==========|=== ? ====]
+      """)
+  })
+}
+
 test "an even arrow doesn't lie exactly over a part that it doesn't equal" with scenarios {
   with_tool(() => {
     input = "Ann [ 60 kg ]<------ ? ------>\nBen [    150 kg    |  20 kg  ]\n"

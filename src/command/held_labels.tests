@@ -67,6 +67,27 @@ test "a label stays below a held one, though that leaves fewer questions" with s
   })
 }
 
+test "labels that are close together keep their order within a held total" with scenarios {
+  with_tool(() => {
+    input = [
+      `> Pat has {1002}, Al {1000} and Bo {1001}. How many are left?`,
+      `[ 1002 | 1000 | 1001 | ? ] } 5000!`,
+    ].join("\n")
+
+    expect run_command("--paper --even --variants 2", input: input) == printed("""
+      Question 1
+        Pat has 1036, Al 934 and Bo 992. How many are left?
+
+        [ 1036  |  934  |  992  |   ?   ]  } 5000
+
+      Question 2
+        Pat has 1022, Al 982 and Bo 995. How many are left?
+
+        [ 1022  |  982  |  995  |   ?   ]  } 5000
+      """)
+  })
+}
+
 test "a picture with no answer isn't said to be short of variants" with scenarios {
   with_tool(() => { expect refusal("[ 12! |  ? ]") == refusal("[ 12  |  ? ]") })
 }

@@ -85,6 +85,14 @@ test "a label that the story spells another way doesn't go stale" with scenarios
   })
 }
 
+test "the fraction in a mixed number also counts by itself" with scenarios {
+  with_tool(() => {
+    advice = "½ is a label, which a variant changes, so write \{0.5} or spell it out"
+    expect run_command("--paper", input: "> Al cuts off 1½ m.\n[ 0.5 m | ? ] } 3 m\n")
+      == CommandResult { exit_code: 2, stderr: "barmodel: line 1, column 16: {advice}\n" }
+  })
+}
+
 test "such a spelling is printed as typed if it's held, or is no label" with scenarios {
   with_tool(() => {
     input = "> Sam had $1 200 and spent $\{50} in 1½ hours.\n[ $50 | ? ] } $1200!\n"
