@@ -255,5 +255,5 @@ proved that these checks can't be skipped, and that they're enough.
   on examples alone.
 
 The tests use made-up pictures with hidden answers. test/oracle.py has a second reader and solver,
-which judge the built program's verdicts and compare each of its drawings with the original.
-test/handout.py uses them on stories, held labels, papers and keys, and test/even.py on even parts.
+by which test/verdicts.py judges the verdicts and compares each of its drawings with the original.
+test/handout.py does so on stories, held labels, papers and keys, and test/even.py on even parts.

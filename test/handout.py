@@ -2,21 +2,15 @@
 """Gives random pictures a story and some held labels, and has oracle.py's reader and solver judge
 the built program's report, paper and key, with and without --even."""
 import itertools
-import os
 import random
 import re
-import subprocess
 import sys
 from fractions import Fraction
 
 sys.dont_write_bytecode = True
-from oracle import combine, crowded_picture, is_only_answer, is_same_problem, keeps_order
-from oracle import random_picture, read
-
-
-def run(text, *args):
-    command = [os.environ["PROGRAM"], *args]
-    return subprocess.run(command, input=text, capture_output=True, encoding="utf-8")
+from harness import check_pictures, run, seeds
+from oracle import combine, is_only_answer, is_same_problem, keeps_order, read
+from pictures import crowded_picture, random_picture
 
 
 def with_holds(text, rng):
@@ -91,7 +85,7 @@ def without_drawings(report):
     return re.findall(r"^(?:Variant |  Of ).*", report.stdout, flags=re.M), report.stderr
 
 
-def check(text, rng, is_even):
+def check_handouts(text, rng, is_even):
     labels = [label for _, _, label in read(text) if label and label != "?"]
     marked, held = with_holds(text, rng)
     typed = "> Of " + " and ".join(f"{{{label}}}" for label in labels) + ".\n" + marked
@@ -132,14 +126,11 @@ def check(text, rng, is_even):
     return "enough" if len(variants) == 3 else "too few"
 
 
-counts = {"no answer": 0, "all found": 0, "enough": 0, "too few": 0}
-for seed in range(int(sys.argv[1]) if len(sys.argv) > 1 else 500):
-    for picture in random_picture(random.Random(seed)), crowded_picture(random.Random(seed)):
-        try:
-            counts[check(picture, random.Random(seed), is_even=False)] += 1
-            check(picture, random.Random(seed), is_even=True)
-        except Exception:
-            print(f"seed {seed}:\n{picture}")
-            raise
-print(counts)
-assert min(counts.values()) >= 20
+def check(text, _make, seed):
+    outcome = check_handouts(text, random.Random(seed), is_even=False)
+    check_handouts(text, random.Random(seed), is_even=True)
+    return outcome
+
+
+trials = [(make, seed) for seed in seeds(500) for make in (random_picture, crowded_picture)]
+check_pictures(check, trials, ["no answer", "all found", "enough", "too few"], least=20)

@@ -1,12 +1,6 @@
-#!/usr/bin/env python3
-"""Gives the built program pictures that are drawn at random, with no thought for whether they make
-sense, and compares what it prints with a second reader and solver that share nothing with it."""
+"""A second reader and solver, which share nothing with the program that they judge."""
 import itertools
-import os
-import random
 import re
-import subprocess
-import sys
 from fractions import Fraction
 
 
@@ -135,98 +129,3 @@ def is_same_problem(text, drawing, keeps_numbers, held=()):
 
     orders = itertools.permutations(new_totals)
     return any(matches(pieces + totals, new_pieces + list(order)) for order in orders)
-
-
-def random_picture(rng):
-    """Each label is typed as @ at first."""
-    lines, edges = [], set()
-    for _ in range(rng.randint(1, 3)):
-        slots = sorted({rng.choice([0, 0, 0, 2]), *rng.sample(range(1, 8), rng.randint(2, 3))})
-        parts = []
-        for left, right in zip(slots, slots[1:]):
-            label = rng.choice(["@", "", "", ""])
-            parts.append(label.center((right - left) * 6 - 1, rng.choice("##=x  ")))
-        lines.append(" " * (slots[0] * 6) + "[" + "|".join(parts) + "]")
-        edges.update(slots)
-    counted = rng.randint(0, len(lines))
-    for at in range(counted):
-        lines[at] = lines[at].ljust(45) + ("} @" if at == 0 else "}")
-    for _ in range(rng.randint(0 if counted else 1, 2)):
-        left, right = sorted(rng.sample(sorted(edges), 2))
-        lines.append(" " * (left * 6) + "<" + "@".center((right - left) * 6 - 1, "-") + ">")
-    text = "\n".join(lines)
-    labels = ["?"] + [str(rng.randint(1, 9)) for _ in range(text.count("@") - 1)]
-    rng.shuffle(labels)
-    return re.sub("@", lambda _: labels.pop(), text)
-
-
-def crowded_picture(rng):
-    """Has true labels, braces that touch a bar or share a line, and totals that pass bars by."""
-    places = sorted(rng.sample(range(rng.choice([10, 30, 300])), 8))
-    bars = [sorted(rng.sample(range(8), rng.randint(2, 4))) for _ in range(rng.randint(1, 3))]
-    edges = sorted({slot for bar in bars for slot in bar})
-
-    def inside(left, right, is_brace):
-        size = places[right] - places[left]
-        label = str(size) if is_brace or rng.random() < 0.6 else ""
-        fill = "-" if is_brace else rng.choice([" ", {1: "#", 2: "=", 3: "x"}.get(size, " ")])
-        return label.center((right - left) * 7 - 1, fill)
-
-    def pieces(slots, is_brace):
-        return "|".join(inside(left, right, is_brace) for left, right in zip(slots, slots[1:]))
-
-    def with_brace(line, first_slot):
-        free = [slot for slot in edges if slot >= first_slot]
-        if len(free) < 2 or rng.random() < 0.5:
-            return line
-        slots = sorted(rng.sample(free, rng.randint(2, min(len(free), 3))))
-        touches = len(line) > slots[0] * 7
-        return line.ljust(slots[0] * 7) + "<" + pieces(slots, True)[touches:] + ">"
-
-    rows = []
-    for bar in bars:
-        line = " " * (bar[0] * 7) + "[" + pieces(bar, False) + "]"
-        rows.append((with_brace(line, bar[-1]), places[bar[-1]] - places[bar[0]]))
-        if rng.random() < 0.4:
-            rows.append((with_brace("", 0), 0))
-    lines = [line.ljust(52) for line, _ in rows]
-    for _ in range(rng.randint(1, 3)):
-        marks = ["}"] + [rng.choice("}:") for _ in rows[1 : rng.randint(1, len(rows))]]
-        marks[0] += f" {sum(size for (_, size), mark in zip(rows, marks) if mark == '}')}"
-        lines = [a + b.ljust(8) for a, b in itertools.zip_longest(lines, marks, fillvalue="")]
-    text = "\n".join(lines)
-    asked = rng.choice(list(re.finditer(r"\d+", text)))
-    return text[: asked.start()] + "?".ljust(len(asked[0])) + text[asked.end() :]
-
-
-def check(text):
-    run = subprocess.run([os.environ["PROGRAM"]], input=text, capture_output=True, encoding="utf-8")
-    if answered := re.match(r"One answer: \? = (\S+)", run.stdout):
-        assert run.returncode == 0 and is_only_answer(text, answered[1])
-        scaled, *variants = run.stdout.split("Closer to scale\n")[1].split("\nVariant ")
-        assert is_only_answer(scaled, answered[1]) and len(variants) == 3
-        assert is_same_problem(text, scaled, keeps_numbers=True)
-        for variant in variants:
-            heading, drawing = variant.split("\n", 1)
-            assert is_only_answer(drawing, re.fullmatch(r"\d \(\? = ([1-9]\d*)\)", heading)[1])
-            assert is_same_problem(text, drawing, keeps_numbers=False)
-        return "one answer"
-    assert run.returncode == 1, run.stderr
-    if both := re.search(r"Both \? = (\S+) and \? = (\S+) fit", run.stdout):
-        assert both[1] != both[2] and can_be(text, 0, both[1]) and can_be(text, 0, both[2])
-        return "too little"
-    assert not can_be(text)
-    return "impossible"
-
-
-if __name__ == "__main__":
-    counts = {"one answer": 0, "too little": 0, "impossible": 0}
-    for seed in range(int(sys.argv[1]) if len(sys.argv) > 1 else 1000):
-        for picture in random_picture(random.Random(seed)), crowded_picture(random.Random(seed)):
-            try:
-                counts[check(picture)] += 1
-            except Exception:
-                print(picture)
-                raise
-    print(counts)
-    assert min(counts.values()) >= 100
