@@ -4,7 +4,7 @@ import ./even
 import ./likeness { Pairing, says_the_same }
 import ./linear { Values }
 import ./looks
-import ./picture { Amount, Bar, Picture }
+import ./picture { Bar, Picture }
 import ./reader
 import ./scale
 
@@ -49,7 +49,7 @@ pub fn draw_evenly(renumbered: Picture, original: Picture) -> Drawing {
 }
 
 fn scale_columns(picture: Picture, values: Values) -> List<Int> {
-  scale.columns(picture, values, min_widths(picture, label_texts(picture)))
+  scale.columns(picture, values, label_widths(picture))
 }
 
 fn draw_at(picture: Picture, take columns: List<Int>) -> Drawing {
@@ -120,23 +120,6 @@ pub fn label_widths(picture: Picture) -> List<Int> {
 fn label_text(picture: Picture, index: Size) -> Text {
   if index == picture.question { return "?" }
   picture.amounts[index].number.map(number => picture.notation.label(number)) else ""
-}
-
-// Returns the least distance between each amount's edges. All parts with one fill get the same.
-fn min_widths(picture: Picture, labels: [Text]) -> List<Int> {
-  picture.widest_by_fill(
-    List.filled_by(labels.size, index => min_width(picture.amounts[index], labels[index]))
-  )
-}
-
-fn min_width(amount: Amount, label: Str) -> Int {
-  if amount.place is :brace(_) { return display_width(label) + 4 }
-  fill = amount.fill else return display_width(label) + 2
-  if label.is_empty() {
-    display_width(fill) + 1
-  } else {
-    display_width(label) + 2 * display_width(fill) + 3
-  }
 }
 
 fn start_line(bar: Bar?) -> Line { Line { text: bar?.name else "", bar_line: bar?.line } }

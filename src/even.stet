@@ -4,30 +4,28 @@
 // edges only share a column if the picture's shape makes them equal. Parts with one fill get one
 // width, to within a column.
 import unicode { display_width }
-import ./linear { Formula }
-import ./picture { Amount, Edge, Picture, Span }
-import ./plan { Plan, Stretch }
-import ./solver { shape_system }
+import ./joints { Joints }
+import ./picture { Amount, Edge, Picture }
+import ./plan { Plan, price_of }
+import ./stretch { Stretch, stretches_of }
 
 // From edge to edge.
 const part_width = 8
 
-// Edges that must meet have the same number in `places`. `leaving` and `arriving` have the
-// stretches that begin and end at each edge. `arrow_ends` has the ends of the bars that an arrow
-// may touch, with its < in the next column.
-type Frame {
-  places: List<Int>,
-  leaving: List<List<Stretch>> = [],
-  arriving: List<List<Stretch>> = [],
-  arrow_ends: Set<Edge> = Set(),
-}
+// `leaving` and `arriving` have the stretches that begin and end at each edge.
+type Frame { joints: Joints, leaving: List<List<Stretch>>, arriving: List<List<Stretch>> }
 
 // The edges that have been put in each column.
 type Taken = Map<Int, List<Edge>>
 
 // Returns each edge's column, from 0. `label_widths` has 0 for an amount with no label.
 pub fn columns(picture: Picture, label_widths: [Int]) -> List<Int> {
-  frame = Frame.new(picture, label_widths)
+  joints = Joints.new(picture)
+  min_widths = List.filled_by(
+    label_widths.size,
+    at => min_width(picture, joints, picture.amounts[at], label_widths[at]),
+  )
+  frame = Frame.new(joints, stretches_of(picture, min_widths), picture.edge_count)
   start = List.filled(picture.edge_count, 0)
   var layout = frame.tightened(frame.packed(start))
 
@@ -39,35 +37,9 @@ pub fn columns(picture: Picture, label_widths: [Int]) -> List<Int> {
   layout.map(column => column - left)
 }
 
-fn Frame.new(picture: Picture, label_widths: [Int]) -> Frame {
-  var frame = Frame { places: places_of(picture) }
-  for gap in picture.bars.filter_map(bar => picture.gap_after(bar)) {
-    if frame.must_meet(gap.from, gap.to) { frame.arrow_ends.add(gap.from) }
-  }
-
-  own = List.filled_by(
-    label_widths.size,
-    at => frame.min_width(picture, picture.amounts[at], label_widths[at]),
-  )
-  var stretches = List<Stretch>()
-  for index, min_width in picture.widest_by_fill(own) {
-    amount = picture.amounts[index]
-    Span { from, to } = amount.span() else continue
-    stretches.push(Stretch {
-      from,
-      to,
-      min_width,
-      is_part: amount.place is :part(_),
-      fill: amount.fill,
-    })
-  }
-
-  frame.with_stretches(stretches)
-}
-
-fn Frame.with_stretches(self, stretches: [Stretch]) -> Frame {
-  empty = List.filled(@places.size, List<Stretch>())
-  var frame = Frame { places: @places, arrow_ends: @arrow_ends, leaving: empty, arriving: empty }
+fn Frame.new(take joints: Joints, stretches: [Stretch], edge_count: Size) -> Frame {
+  empty = List.filled(edge_count, List<Stretch>())
+  var frame = Frame { joints, leaving: empty, arriving: empty }
   for stretch in stretches {
     frame.leaving[stretch.from].push(stretch)
     frame.arriving[stretch.to].push(stretch)
@@ -77,32 +49,26 @@ fn Frame.with_stretches(self, stretches: [Stretch]) -> Frame {
 }
 
 // A label has a space on each side, and beyond that any fill, or a brace's dash.
-fn Frame.min_width(self, picture: Picture, amount: Amount, label_width: Int) -> Int {
+fn min_width(picture: Picture, joints: Joints, amount: Amount, label_width: Int) -> Int {
   spaced = label_width + 3
-  if amount.place is :brace(span) {
+  if amount.place is :brace(_) {
     // An arrow that touches its bar begins after the ], and not in its column.
-    touches = picture.bar_on(amount.line) is some(bar) and @must_meet(bar.span.to, span.from)
-    return spaced + if touches { 3 } else { 2 }
+    return spaced + if joints.continues_its_bar(picture, amount) { 3 } else { 2 }
   }
 
   fill_width = display_width(amount.fill else "")
   max(part_width, if label_width == 0 { fill_width + 1 } else { spaced + 2 * fill_width })
 }
 
-fn places_of(picture: Picture) -> List<Int> {
-  shape = shape_system(picture)
-  var places = Map<Formula, Int>()
-  List.filled_by(picture.edge_count, edge => places.get_or_insert(shape.formula(:edge(edge)), edge))
-}
-
-fn Frame.must_meet(self, a: Edge, b: Edge) -> Bool { @places[a] == @places[b] }
-
 // Returns an edge that is in the way: one that this would newly line up with, or else one of the
 // two would be under the other's arrow.
 fn Frame.obstacle(self, edge: Edge, column: Int, taken: Taken) -> Edge? {
-  if taken.get(column) is some(others) and not @must_meet(others[0], edge) { return others[0] }
-  if @arrow_ends.has(edge) and taken.get(column + 1) is some(others) { return others[0] }
-  try (try taken.get(column - 1)).first_where(other => @arrow_ends.has(other))
+  if taken.get(column) is some(others) and not @joints.must_meet(others[0], edge) {
+    return others[0]
+  }
+
+  if @joints.has_arrow_after(edge) and taken.get(column + 1) is some(others) { return others[0] }
+  try (try taken.get(column - 1)).first_where(other => @joints.has_arrow_after(other))
 }
 
 // Returns the nearest column from `column` on, to the right or the left, where nothing is in the
@@ -241,7 +207,7 @@ fn Frame.unevenness(self, layout: [Int]) -> Int {
 }
 
 fn Frame.cost(self, layout: [Int]) -> Int {
-  @stretches().sum(stretch => stretch.price() * stretch.spare_room(layout))
+  @stretches().sum(stretch => price_of(stretch) * stretch.spare_room(layout))
 }
 
 // Packs from a plan, which shares out each length among a fill's parts. Pushing edges aside may
@@ -267,7 +233,7 @@ fn Frame.widened(self, layout: [Int]) -> Frame {
   ranges = @fill_ranges(layout)
   var stretches = @stretches()
   for edit stretch in stretches { stretch.min_width += ranges[stretch.fill else continue].0 }
-  @with_stretches(stretches)
+  Frame.new(@joints, stretches, @leaving.size)
 }
 
 // Puts the edge on whichever side of its obstacle costs less. The two are in different columns or

@@ -48,24 +48,6 @@ pub fn Picture.bar_on(self, line: Int) -> Bar? { try @bars.first_where(bar => ba
 // lines.
 pub fn Picture.bar_number(self, line: Int) -> Int? { @bars.find_where(bar => bar.line == line) }
 
-// Takes a width for each amount, and gives all parts with one fill the greatest of theirs.
-pub fn Picture.widest_by_fill(self, own: [Int]) -> List<Int> {
-  var by_fill = Map<Text, Int>()
-  for index, amount in @amounts {
-    edit shared = by_fill.get_or_insert(amount.fill else continue, 0)
-    shared = max(shared, own[index])
-  }
-
-  List.filled_by(own.size, index => @amounts[index].fill.map(fill => by_fill[fill]) else own[index])
-}
-
-// Returns the gap from the bar's end to the first brace on its line. If both are drawn in one
-// column, that brace is an arrow that touches the bar, with its < in the next column.
-pub fn Picture.gap_after(self, bar: Bar) -> Span? {
-  brace = try @amounts.first_where(amount => amount.line == bar.line and amount.place is :brace(_))
-  Span { from: bar.span.to, to: (try brace.span()).from }
-}
-
 // A total has no single span.
 pub fn Amount.span(self) -> Span? {
   match @place {

@@ -5,15 +5,11 @@ import ./fraction { Fraction }
 import ./linear { System, Term, floor_of, term }
 import ./picture { Edge, Span }
 import ./solver { distance_terms }
-
-// A part or a brace. Parts with one fill have one `min_width`.
-pub data Stretch { from: Edge, to: Edge, min_width: Int, is_part: Bool, fill: Text? = none }
-
-pub fn Stretch.spare_room(self, layout: [Int]) -> Int { layout[@to] - layout[@from] - @min_width }
+import ./stretch { Stretch }
 
 // What a column of width costs. A blank part is stretched sooner than a fill, and a brace is free.
-pub fn Stretch.price(self) -> Int {
-  if @fill is not none { 2 } else if @is_part { 1 } else { 0 }
+pub fn price_of(stretch: Stretch) -> Int {
+  if stretch.fill is not none { 2 } else if stretch.is_part { 1 } else { 0 }
 }
 
 // The system's amounts are how much wider things are than they have to be. `fills` has each fill's.
@@ -47,7 +43,7 @@ fn Plan.add(edit self, stretch: Stretch) {
 
   width = distance_terms(Span { from: stretch.from, to: stretch.to })
   @system.add(width + [term(-stretch.min_width, :one), term(-1, :amount(spare))])
-  @cost.push(term(stretch.price(), :amount(spare)))
+  @cost.push(term(price_of(stretch), :amount(spare)))
 }
 
 fn Plan.solved(take self) -> Plan? {

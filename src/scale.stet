@@ -1,11 +1,10 @@
 // Chooses a column for each edge, so that a picture is as close to scale as its labels allow.
-//
-// Edges only share a column if the picture's shape makes them equal. If two met just because of the
-// numbers, the drawing would tell a pupil something that the original didn't.
 import big { Integer }
+import unicode { display_width }
+import ./joints { Joints }
 import ./linear { Values }
-import ./picture { Edge, Picture, Span }
-import ./solver { distance_terms, shape_system }
+import ./picture { Amount, Edge, Picture }
+import ./stretch { Stretch, stretches_of }
 
 // The widths that are tried first. Labels can make a drawing wider.
 const narrowest = 30
@@ -14,22 +13,25 @@ const widest = 60
 // How far an edge may be from its true place, as a fraction of the drawing's width.
 const tolerance = 0.1
 
-// A part or a brace. `share` is its size as a fraction of the whole picture's width.
-data Stretch { from: Edge, share: F64, min_width: Int, is_part: Bool, fill: Text? }
+// `share` is the stretch's size as a fraction of the whole picture's width.
+data Arrival { stretch: Stretch, share: F64 }
 
 // The edges that share a column, and the stretches that end there. If an arrow touches a bar here,
 // the next column has its <.
 data Stop {
-  edges: List<Edge>,
+  edges: List<Edge> = [],
   position: Integer,
   share: F64,
-  arrivals: List<Stretch>,
+  arrivals: List<Arrival> = [],
   has_arrow: Bool = false,
 }
 
-// Returns each edge's column, from 0. `min_widths` has the columns that each amount needs.
-pub fn columns(picture: Picture, values: Values, min_widths: [Int]) -> List<Int> {
-  stops = find_stops(picture, values, min_widths)
+// Returns each edge's column, from 0. `label_widths` has 0 for an amount with no label.
+pub fn columns(picture: Picture, values: Values, label_widths: [Int]) -> List<Int> {
+  min_widths =
+    List.filled_by(label_widths.size, at => min_width(picture.amounts[at], label_widths[at]))
+  joints = Joints.among(picture, tied_edges(values.edges))
+  stops = find_stops(joints, stretches_of(picture, min_widths), values.edges)
 
   // Where labels stretch some parts, the rest have to grow too. Labels and rounding move an edge by
   // only so many columns whatever the width is, so this ends.
@@ -43,6 +45,20 @@ pub fn columns(picture: Picture, values: Values, min_widths: [Int]) -> List<Int>
   }
 }
 
+// A label needs spaces around it only in a filled part, where it also has the fill on each side.
+fn min_width(amount: Amount, label_width: Int) -> Int {
+  if amount.place is :brace(_) { return label_width + 4 }
+  fill_width = display_width(amount.fill else return label_width + 2)
+  if label_width == 0 { fill_width + 1 } else { label_width + 2 * fill_width + 3 }
+}
+
+// Returns the edges that are in the same place as another, whether or not they must be.
+fn tied_edges(positions: [Integer]) -> List<Edge> {
+  var counts = Map<Integer, Int>()
+  for position in positions { counts.increment(position) }
+  List.filled_by(positions.size, edge => Edge(edge)).filter(edge => counts[positions[edge]] > 1)
+}
+
 fn is_near_scale(stops: [Stop], layout: [Int]) -> Bool {
   extent = extent_of(layout)
   stops.all(stop => (F64(layout[stop.edges[0]]) / extent - stop.share).abs() <= tolerance)
@@ -50,51 +66,35 @@ fn is_near_scale(stops: [Stop], layout: [Int]) -> Bool {
 
 fn extent_of(layout: [Int]) -> F64 { F64(layout.max() else panic("a picture has edges")) }
 
-// Returns the stops from left to right.
-fn find_stops(picture: Picture, values: Values, min_widths: [Int]) -> List<Stop> {
-  var positions = copy values.edges
-  positions.sort_with((a, b) => a.compare(b) < 0)
-  extent = positions[positions.size - 1].sub(positions[0])
+// Returns the stops from left to right. `positions` has each edge's true place.
+fn find_stops(joints: Joints, take stretches: List<Stretch>, positions: [Integer]) -> List<Stop> {
+  var sorted = copy positions
+  sorted.sort_with((a, b) => a.compare(b) < 0)
+  extent = sorted[sorted.size - 1].sub(sorted[0])
 
-  shape = shape_system(picture)
   var stops = List<Stop>(), stop_of = List<Size>()
-  for edge, position in values.edges {
-    same = stops.find_where(stop => {
-      stop.position == position
-        and shape.implies(distance_terms(Span { from: stop.edges[0], to: edge }))
-    })
-
-    at = same else stops.size
-    if same is none {
-      stops.push(Stop {
-        edges: [],
-        position,
-        share: share_of(position.sub(positions[0]), extent),
-        arrivals: [],
-      })
+  for edge, position in positions {
+    first = joints.first_at(edge)
+    if first == edge {
+      stop_of.push(stops.size)
+      stops.push(Stop { position, share: share_of(position.sub(sorted[0]), extent) })
+    } else {
+      stop_of.push(stop_of[first])
     }
 
-    stops[at].edges.push(edge)
-    stop_of.push(at)
+    edit stop = stops[stop_of[edge]]
+    stop.edges.push(edge)
+    if joints.has_arrow_after(edge) { stop.has_arrow = true }
   }
 
-  for index, amount in picture.amounts {
-    span = amount.span() else continue
-    stops[stop_of[span.to]].arrivals.push(Stretch {
-      from: span.from,
-      share: share_of(values.amounts[index], extent),
-      min_width: min_widths[index],
-      is_part: amount.place is :part(_),
-      fill: amount.fill,
-    })
-  }
-
-  for gap in picture.bars.filter_map(bar => picture.gap_after(bar)) {
-    if stop_of[gap.from] == stop_of[gap.to] { stops[stop_of[gap.from]].has_arrow = true }
+  for stretch in take stretches {
+    share = share_of(positions[stretch.to].sub(positions[stretch.from]), extent)
+    edit stop = stops[stop_of[stretch.to]]
+    stop.arrivals.push(Arrival { stretch, share })
   }
 
   // Of two stops in one place, the second is pushed aside, and that had better not be a fill's.
-  stops.sort_by(stop => stop.arrivals.all(stretch => stretch.fill is none))
+  stops.sort_by(stop => stop.arrivals.all(it => it.stretch.fill is none))
   stops.sort_with((a, b) => a.position.compare(b.position) < 0)
   stops
 }
@@ -108,12 +108,12 @@ fn lay_out(stops: [Stop], edge_count: Size, width: Int) -> List<Int> {
   var layout = List.filled(edge_count, 0), first_free = 0
   for stop in stops {
     var column = first_free
-    if not stop.arrivals.any(stretch => stretch.is_part) {
+    if not stop.arrivals.any(it => it.stretch.is_part) {
       column = max(column, rounded(stop.share, width))
     }
 
-    for stretch in stop.arrivals {
-      wanted = if stretch.is_part { rounded(stretch.share, width) } else { 0 }
+    for Arrival { stretch, share } in stop.arrivals {
+      wanted = if stretch.is_part { rounded(share, width) } else { 0 }
       column = max(column, layout[stretch.from] + max(wanted, stretch.min_width))
     }
 
@@ -134,9 +134,9 @@ fn flaws(stops: [Stop], layout: [Int]) -> (Int, F64) {
   extent = extent_of(layout)
   var fill_widths = Map<Text, Int>(), uneven = 0, error = 0.0
   for stop in stops {
-    for stretch in stop.arrivals {
+    for Arrival { stretch, share } in stop.arrivals {
       width = layout[stop.edges[0]] - layout[stretch.from]
-      error += (F64(width) / extent - stretch.share).powi(2)
+      error += (F64(width) / extent - share).powi(2)
       if stretch.fill is some(fill) and fill_widths.get_or_insert(fill, width) != width {
         uneven += 1
       }

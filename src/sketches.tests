@@ -6,12 +6,12 @@ import random
 // An edge's hidden position, times 2. It's odd for an edge that is drawn out of line.
 type Slot = Int
 
-data Stretch { from: Slot, to: Slot, fill: Text = "", label: Text = "" }
+data Segment { from: Slot, to: Slot, fill: Text = "", label: Text = "" }
 data Total { bars: List<Size>, label: Text }
 
 pub type Sketch {
-  bars: List<List<Stretch>>,
-  braces: List<Stretch>,
+  bars: List<List<Segment>>,
+  braces: List<Segment>,
   totals: List<Total>,
   pub readonly answer: Int,
 }
@@ -24,10 +24,10 @@ pub fn sketch(seed: Int, has_errors: Bool = false) -> Sketch {
   scale = rng.choice([1, 3, 10]) else 1
   var bars = List.filled_by(rng.between(1, 4), _ => make_bar(edit rng))
   slots = bars.flat_map(bar => bar.flat_map(part => [part.from, part.to]))
-  var braces = List<Stretch>(), totals = List<Total>()
+  var braces = List<Segment>(), totals = List<Total>()
   for _ in 0..rng.between(0, 3) {
     (a, b) = (slots[rng.below(slots.size)], slots[rng.below(slots.size)])
-    if a / 2 < b / 2 { braces.push(Stretch { from: a, to: b }) }
+    if a / 2 < b / 2 { braces.push(Segment { from: a, to: b }) }
   }
 
   for _ in 0..rng.between(0, 2) {
@@ -54,14 +54,14 @@ pub fn sketch(seed: Int, has_errors: Bool = false) -> Sketch {
   Sketch { bars, braces, totals, answer: sizes[question] }
 }
 
-fn Stretch.size(self) -> Int { @to / 2 - @from / 2 }
+fn Segment.size(self) -> Int { @to / 2 - @from / 2 }
 
-fn make_bar(edit rng: random.Rng) -> List<Stretch> {
-  var parts = List<Stretch>(), from = if rng.chance(0.8) { 0 } else { rng.between(1, 6) }
+fn make_bar(edit rng: random.Rng) -> List<Segment> {
+  var parts = List<Segment>(), from = if rng.chance(0.8) { 0 } else { rng.between(1, 6) }
   for _ in 0..rng.between(1, 4) {
     size = rng.between(1, 5)
     to = (from / 2 + size) * 2 + if rng.chance(0.2) { 1 } else { 0 }
-    parts.push(Stretch { from, to, fill: if rng.chance(0.7) { fills[size - 1] } else { "" } })
+    parts.push(Segment { from, to, fill: if rng.chance(0.7) { fills[size - 1] } else { "" } })
     from = to
   }
 
@@ -88,7 +88,7 @@ pub fn Sketch.typed(self, widths: Int) -> Text {
   lines.join("\n")
 }
 
-fn Stretch.inside(self, columns: [Int], fill: Str) -> Text {
+fn Segment.inside(self, columns: [Int], fill: Str) -> Text {
   room = columns[@to] - columns[@from] - 1
   fill + @label + fill.repeat(room - 1 - @label.size)
 }
