@@ -1,16 +1,17 @@
-// Gives a picture new numbers. New sizes are chosen for its parts and the labels are read off them,
-// and then the drawing is read back and solved like any other picture.
+// Gives a picture new numbers. One of two searches, unheld or holding, chooses new sizes for its
+// parts. The labels are read off those, and then the drawing is read back and solved like any other
+// picture.
 import big { Integer }
-import random
 import ./drawing { Drawing }
 import ./even
-import ./fraction { Fraction, divide_exactly, gcd }
+import ./fraction { Fraction }
 import ./holding
 import ./likeness { adds_no_alignment, has_the_same_answers }
-import ./linear { System, Values }
+import ./linear { Values }
 import ./meaning { can_be, fits_shape, value_of }
 import ./picture { Amount, Picture }
-import ./solver { Solution, Verdict, is_only_answer, shape_system, solve }
+import ./solver { Solution, Verdict, is_only_answer, solve }
+import ./unheld
 
 // `renumbered` is the original with its new labels, from which `drawing` was made.
 pub type Variant {
@@ -144,23 +145,6 @@ fn Variant.of(original: Picture, values: Values, is_even: Bool) -> Variant {
   Variant { renumbered, drawing: drawn, solution }
 }
 
-// How many random choices are tried for a variant, before a multiple of the original is used.
-const random_tries = 200
-
-// `typical` has the sizes to stay near, in multiples of `grain`. `steps` is from `System.step_of`.
-type Maker {
-  picture: Picture,
-  system: System,
-  grain: Integer,
-  typical: List<Fraction>,
-  steps: List<Integer>,
-  whole_sizes: List<Integer>,
-  labels_by_size: List<Size>,
-  multiple: Int = 0,
-  used_answers: Set<Text>,
-  rng: random.Rng,
-}
-
 // A picture with no single positive answer has none.
 pub fn for_verdict(
   picture: Picture,
@@ -269,13 +253,12 @@ proof fn numbers_decide_the_answer(a: Variant, b: Variant) {
 }
 
 fn new_values(picture: Picture, solution: Solution, count: Size, seed: Int) -> List<Values> {
-  if not picture.held.is_empty() {
-    return holding.find(picture, solution, grain_of(picture, solution.answer), count, seed)
+  grain = grain_of(picture, solution.answer)
+  if picture.held.is_empty() {
+    unheld.find(picture, solution, grain, count, seed)
+  } else {
+    holding.find(picture, solution, grain, count, seed)
   }
-
-  var maker = Maker.new(picture, solution, seed), found = List<Values>()
-  for _ in 0..count { found.push(maker.next_values(random_tries)) }
-  found
 }
 
 fn relabeled(picture: Picture, values: Values) -> Picture {
@@ -285,32 +268,6 @@ fn relabeled(picture: Picture, values: Values) -> Picture {
   }
 
   changed
-}
-
-fn Maker.new(picture: Picture, solution: Solution, seed: Int) -> Maker {
-  example = solution.example
-  var system = shape_system(picture)
-  system.free_smallest(example)
-
-  // Sizes are counted in grains, unless that would make the smallest less than 1.
-  grain = grain_of(picture, solution.answer)
-  var unit = grain.mul(example.one), common = Integer.from_int(0)
-  for size in example.amounts {
-    if size.compare(unit) < 0 { unit = size }
-    common = gcd(common, size)
-  }
-
-  Maker {
-    picture,
-    grain,
-    typical: example.amounts.map(size => Fraction.of(size, unit)),
-    steps: List.filled_by(example.amounts.size, amount => system.step_of(:amount(amount))),
-    whole_sizes: example.amounts.map(size => divide_exactly(size, common)),
-    labels_by_size: picture.labels_by_size(),
-    system,
-    used_answers: Set.of([solution.answer.ratio_text()]),
-    rng: random.new(seed),
-  }
 }
 
 // Returns a power of ten that divides all of the numbers, so that round numbers stay round. The
@@ -325,64 +282,4 @@ fn grain_of(picture: Picture, answer: Fraction) -> Integer {
     if not is_round or grains.numerator.compare(Integer.from_int(5)) < 0 { return grain }
     grain = grain.mul_int(10)
   }
-}
-
-// Every multiple of the original fits the picture's shape and keeps its labels in order, and only
-// so many can be used up, so this always ends.
-fn Maker.next_values(edit self, tries: Int) -> Values {
-  var tried = 0, widest_percent = 30
-  loop {
-    sizes = if tried < tries { @random_sizes(tried, widest_percent) } else { @next_multiple() }
-    values = @system.solution(sizes.size, @picture.edge_count, unknown => match unknown {
-      :one => Integer.from_int(1)
-      :amount(index) => sizes[index].mul(@grain)
-      :edge(_) => Integer.from_int(0)
-    })
-
-    if @is_usable(values) {
-      if values.rise(@labels_by_size) {
-        @used_answers.add(value_of(values, @picture.question).ratio_text())
-        return values
-      }
-
-      // Labels that are close together need sizes that are nearly in proportion.
-      widest_percent /= 2
-    }
-
-    tried += 1
-  }
-}
-
-// Each try makes the sizes larger and closer to the original's proportions, which leaves more
-// unused answers and fewer parts below 0.
-fn Maker.random_sizes(edit self, tried: Int, widest_percent: Int) -> List<Integer> {
-  overall_percent = @rng.between(70, 150) + 3 * tried
-  spread_percent = widest_percent * (random_tries - tried) / random_tries
-  var sizes = List<Integer>()
-  for index, step in @steps {
-    percent = overall_percent * (100 + @rng.between(-spread_percent, spread_percent)) / 100
-    per_step = Fraction.of(Integer.from_int(percent), step.mul_int(100))
-    sizes.push(@typical[index].mul(per_step).rounded(:ceiling).mul(step))
-  }
-
-  sizes
-}
-
-fn Maker.next_multiple(edit self) -> List<Integer> {
-  @multiple += 1
-  @whole_sizes.map(size => size.mul_int(@multiple))
-}
-
-// Every part is positive, every label has changed, and no other paper has this answer. Labels that
-// differed still do, or the variant would have a shortcut that the original didn't.
-fn Maker.is_usable(self, values: Values) -> Bool {
-  var old_labels = Map<Integer, Fraction>()
-  for index, amount in @picture.amounts {
-    size = value_of(values, index)
-    if size.sign() <= 0 or amount.number == size { return false }
-    number = amount.number else continue
-    if old_labels.get_or_insert(values.amounts[index], number) != number { return false }
-  }
-
-  not @used_answers.has(value_of(values, @picture.question).ratio_text())
 }
