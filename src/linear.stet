@@ -224,10 +224,14 @@ pub spec fn Values.has_value(self, amount: Size, number: Fraction) -> Bool {
   @of(:amount(amount)) * number.denominator.value() == number.numerator.value() * @one.value()
 }
 
+pub fn Values.is_smaller(self, amount: Size, other: Size) -> Bool {
+  @amounts[amount].compare(@amounts[other]) < 0
+}
+
 // Returns true if each of these amounts is more than the one before it.
 pub fn Values.rise(self, order: [Size]) -> Bool {
   for at in 1..order.size {
-    if @amounts[order[at]].compare(@amounts[order[at - 1]]) <= 0 { return false }
+    if not @is_smaller(order[at - 1], order[at]) { return false }
   }
 
   true
@@ -324,33 +328,30 @@ fn System.change_subject(edit self, subject: Unknown, next: Unknown) {
   @put_row(Row.of(next, @rows.remove(at).terms))
 }
 
-// Makes the amounts that are smallest in `values` the free ones, so that the others tend to be
-// their sums and not their differences. Each exchange lowers the free amounts' total, so this ends.
-pub fn System.free_smallest(edit self, values: Values) {
-  while @rows.filter_map(row => row.exchange(values)).first() is some((subject, next)) {
+// Makes the smallest amounts the free ones, so that the others tend to be their sums and not their
+// differences. Each exchange makes a free amount smaller, so this ends.
+pub fn System.free_smallest(edit self, is_smaller: fn(Size, Size) -> Bool) {
+  while @rows.filter_map(row => row.exchange(is_smaller)).first() is some((subject, next)) {
     @change_subject(subject, next)
   }
 }
 
 // Returns the subject and a larger amount that could take its place.
-fn Row.exchange(self, values: Values) -> (Unknown, Unknown)? {
+fn Row.exchange(self, is_smaller: fn(Size, Size) -> Bool) -> (Unknown, Unknown)? {
   :amount(own) = @subject else return none
-  larger = try @terms.first_where(term => {
-    term.unknown is :amount(other) and values.amounts[other].compare(values.amounts[own]) > 0
-  })
-
+  larger = try @terms.first_where(it => it.unknown is :amount(other) and is_smaller(own, other))
   (@subject, larger.unknown)
 }
 
 // Makes `amount` free, in place of the largest free amount that it depends on. It mustn't be fixed.
-pub fn System.free(edit self, amount: Size, values: Values) {
+pub fn System.free(edit self, amount: Size, is_smaller: fn(Size, Size) -> Bool) {
   if @is_free(amount) { return }
 
   var others = @formula(:amount(amount)).terms.filter_map(term => {
     if term.unknown is :amount(index) { index } else { none }
   })
 
-  others.sort_with((a, b) => values.amounts[a].compare(values.amounts[b]) > 0)
+  others.sort_with((a, b) => is_smaller(b, a))
   @change_subject(:amount(amount), :amount(others[0]))
 }
 

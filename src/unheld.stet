@@ -44,7 +44,7 @@ pub fn find(
 fn Maker.new(picture: Picture, solution: Solution, grain: Integer, seed: Int) -> Maker {
   example = solution.example
   var system = shape_system(picture)
-  system.free_smallest(example)
+  system.free_smallest((a, b) => example.is_smaller(a, b))
 
   // Sizes are counted in grains, unless that would make the smallest less than 1.
   var unit = grain.mul(example.one), common = Integer.from_int(0)

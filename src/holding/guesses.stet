@@ -2,7 +2,7 @@
 // original's, and then all of the others, working outward.
 import big { Integer }
 import random
-import ./fraction { Fraction, divide_exactly }
+import ../fraction { Fraction, divide_exactly }
 
 const draws = 50
 
