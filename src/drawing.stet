@@ -34,7 +34,7 @@ data Line { text: Text = "", bar_line: Int? = none }
 pub fn draw(picture: Picture, values: Values) -> Drawing {
   claim result.shows(picture)
 
-  draw_at(picture, scale_columns(picture, values))
+  draw_at(picture, scale_columns(picture, values), is_even: false)
 }
 
 // `renumbered` is `original` with other numbers, of which only the lengths affect the columns.
@@ -42,22 +42,21 @@ pub fn draw_evenly(renumbered: Picture, original: Picture) -> Drawing {
   claim result.shows(renumbered) and result.has_even_fills()
   claim result.columns == even.columns(original, label_widths(renumbered))
 
-  drawn = draw_at(renumbered, even.columns(original, label_widths(renumbered)))
-  lines = reader.read_rows(drawn.text) catch _ { panic("a drawing can't be read back") }
-  if not looks.fills_are_even(lines) { panic("parts with one fill are drawn unequal") }
-  drawn
+  draw_at(renumbered, even.columns(original, label_widths(renumbered)), is_even: true)
 }
 
 fn scale_columns(picture: Picture, values: Values) -> List<Int> {
   scale.columns(picture, values, label_widths(picture))
 }
 
-fn draw_at(picture: Picture, take columns: List<Int>) -> Drawing {
+fn draw_at(picture: Picture, take columns: List<Int>, is_even: Bool) -> Drawing {
   claim result.shows(picture) and result.columns == old columns
+  claim if is_even { result.has_even_fills() }
 
   text = indented(draw_lines(picture, columns))
   lines = reader.read_rows(text) catch _ { panic("a drawing can't be read back") }
   if not looks.arrows_are_clear(lines) { panic("an edge is drawn under an arrow's tip") }
+  if is_even and not looks.fills_are_even(lines) { panic("parts with one fill are drawn unequal") }
   read = reader.from_rows(lines) catch _ { panic("a drawing can't be read back") }
   pairing =
     likeness.compare(picture, read) else panic("a drawing doesn't say what its picture said")

@@ -42,13 +42,13 @@ fn report_error(exit_code: u8, message: Str) -> u8 {
 fn respond(text: Str, options: Options) -> u8 {
   // Unless output is lost, it follows from the picture's verdict, and the exit code agrees. The
   // variants are the same ones whether they're for the report, the paper or the key.
-  claim if reader.read(text) returns picture and story.read(text, picture) returns wording {
+  claim if reader.read(text) returns picture and story.read(text, picture) returns story {
     verdict = solver.solve(picture)
     made = variants.for_verdict(picture, verdict, options.variants, options.seed, options.even)
     if io.with_stdout failed _ {
       result == 3
     } else {
-      io.printed() == output_for(picture, wording, verdict, made, options)
+      io.printed() == output_for(picture, story, verdict, made, options)
         and result == if verdict is :one_answer(_) { 0 } else { 1 }
     }
   }
@@ -61,10 +61,10 @@ fn respond(text: Str, options: Options) -> u8 {
   }
 
   picture = reader.read(text) catch e { return report_error(unreadable, "{e}") }
-  wording = story.read(text, picture) catch e { return report_error(unreadable, "{e}") }
+  story = story.read(text, picture) catch e { return report_error(unreadable, "{e}") }
   verdict = solver.solve(picture)
   made = variants.for_verdict(picture, verdict, options.variants, options.seed, options.even)
-  output = output_for(picture, wording, verdict, made, options)
+  output = output_for(picture, story, verdict, made, options)
   io.with_stdout(add => add(output)) catch e {
     return report_error(output_lost, "the output is incomplete: {e.text()}")
   }
@@ -83,27 +83,27 @@ fn respond(text: Str, options: Options) -> u8 {
 
 fn output_for(
   picture: Picture,
-  wording: Story,
+  story: Story,
   verdict: Verdict,
   made: [Variant],
   options: Options,
 ) -> Text {
   claim if not options.paper and not options.key {
-    result == report.sections(picture, wording, verdict, made).join("\n\n") + "\n"
+    result == report.sections(picture, story, verdict, made).join("\n\n") + "\n"
   } else if made.is_empty() {
     result == ""
   } else if options.paper {
-    result == report.paper(picture, wording, made).join("\n\n") + "\n"
+    result == report.paper(picture, story, made).join("\n\n") + "\n"
   } else {
     result == report.key(picture, made).join("\n\n") + "\n"
   }
 
   sections = if options.paper {
-    report.paper(picture, wording, made)
+    report.paper(picture, story, made)
   } else if options.key {
     report.key(picture, made)
   } else {
-    report.sections(picture, wording, verdict, made)
+    report.sections(picture, story, verdict, made)
   }
 
   if sections.is_empty() { "" } else { sections.join("\n\n") + "\n" }

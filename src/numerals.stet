@@ -8,28 +8,41 @@ pub data Numeral { from: Int, to: Int, value: Fraction }
 
 // Returns them in the order that they begin. They overlap, as 1 1/2 does with its 1 and its 1/2.
 pub fn all_in(text: Str) -> List<Numeral> {
-  var found = List<Numeral>(), run_to = 0, groups_to = 0
-  for (at, c) in unicode.char_indices(text) {
-    if sign_at(text, at) is some(sign) { found.push(sign) }
-    if at < run_to or c is not '0'..='9' { continue }
-
-    run = run_at(text, at)
-    run_to = at + run.size
-    is_decimal = has_leading_point(text[..at])
-    if is_decimal and read_number("0.{run}") is some(value) {
-      found.push(Numeral { from: at - 1, to: run_to, value })
+  var found = List<Numeral>(), at = 0
+  while text.decode_char(at) is some((c, size)) {
+    if c is '0'..='9' {
+      at = read_digits(text, at, edit found)
+    } else {
+      if fraction_char_at(text, at) is some(fraction) { found.push(fraction) }
+      at += size
     }
-
-    found.push(Numeral { from: at, to: run_to, value: read_number(run) else continue })
-    if is_decimal or at < groups_to { continue }
-
-    whole = with_groups(text, found[found.size - 1])
-    groups_to = whole.to
-    if whole.to > run_to { found.push(whole) }
-    if with_fraction(text, whole) is some(mixed) { found.push(mixed) }
   }
 
   found
+}
+
+// Adds the numbers that the run of digits at `at` begins, and returns the offset to go on from.
+fn read_digits(text: Str, at: Int, edit found: List<Numeral>) -> Int {
+  run = run_at(text, at)
+  to = at + run.size
+  first = Numeral { from: at, to, value: read_number(run) else return to }
+
+  // Digits after a leading point are decimals, so no thousands or fraction can follow them.
+  if has_leading_point(text[..at]) {
+    if read_number("0.{run}") is some(value) { found.push(Numeral { from: at - 1, to, value }) }
+    found.push(first)
+    return to
+  }
+
+  groups = groups_after(text, first)
+  whole = joined(text, first, groups)
+  found.push(first)
+  if not groups.is_empty() { found.push(whole) }
+  if with_fraction(text, whole) is some(mixed) { found.push(mixed) }
+
+  // A group counts by itself, but begins nothing longer, so 1 200 000 has no 200 000 in it.
+  found.append(groups)
+  whole.to
 }
 
 const digits = ascii_set("0123456789")
@@ -46,7 +59,7 @@ fn run_at(text: Str, at: Int) -> Str {
 }
 
 // Reads a character such as ½, which Unicode also spells with a slash of its own.
-fn sign_at(text: Str, at: Int) -> Numeral? {
+fn fraction_char_at(text: Str, at: Int) -> Numeral? {
   (c, size) = try text.decode_char(at)
   if c is not '¼'..='¾' | '⅐'..='⅞' | '↉' { return none }
   value = read_number(unicode.nfkc("{c}").replace("\u{2044}", "/")) else panic("it's a fraction")
@@ -67,23 +80,32 @@ fn after_space(text: Str, at: Int) -> Int? {
   if unicode.category(c) is :space_separator { at + size } else { none }
 }
 
-// Extends a run over the thousands that spaces set off, of which the last may have decimals.
-fn with_groups(text: Str, first: Numeral) -> Numeral {
-  var written = "{text[first.from..first.to]}", to = first.to
+// Returns the thousands that spaces set off after a run, of which the last may have decimals.
+fn groups_after(text: Str, first: Numeral) -> List<Numeral> {
+  written = text[first.from..first.to]
   if written.size > 3 or written.starts_with("0") or written.find_in(separators) is not none {
-    return first
+    return []
   }
 
+  var groups = List<Numeral>(), to = first.to
   while after_space(text, to) is some(at) {
     group = run_at(text, at)
     (thousands, places) = group.cut('.')
-    if thousands.size != 3 or thousands.has('/') or read_number(group) is none { break }
-    written.add(group)
+    if thousands.size != 3 or thousands.has('/') { break }
     to = at + group.size
+    groups.push(Numeral { from: at, to, value: read_number(group) else break })
     if places is not none { break }
   }
 
-  Numeral { ..first, to, value: read_number(written) else panic("each group can be read") }
+  groups
+}
+
+// Returns the number that a run and its groups spell together.
+fn joined(text: Str, first: Numeral, groups: [Numeral]) -> Numeral {
+  last = groups.last() else return first
+  var written = "{text[first.from..first.to]}"
+  for group in groups { written.add(text[group.from..group.to]) }
+  Numeral { ..first, to: last.to, value: read_number(written) else panic("each group can be read") }
 }
 
 // Returns the mixed number that `whole` begins, if it does.
@@ -92,7 +114,7 @@ fn with_fraction(text: Str, whole: Numeral) -> Numeral? {
   if written.has('.') or written.has('/') { return none }
 
   at = after_space(text, whole.to) else whole.to
-  fraction = try (sign_at(text, at) else ratio_at(text, at))
+  fraction = try (fraction_char_at(text, at) else ratio_at(text, at))
   Numeral { ..whole, to: fraction.to, value: whole.value.add(fraction.value) }
 }
 

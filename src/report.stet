@@ -41,12 +41,7 @@ pub fn paper(picture: Picture, story: Story, made: [Variant]) -> List<Text> {
     result[at] == "Question {at + 1}\n{problem_text(picture, story, variant)}"
   }
 
-  var texts = List<Text>()
-  for index, variant in made {
-    texts.push("Question {index + 1}\n{problem_text(picture, story, variant)}")
-  }
-
-  texts
+  numbered("Question", made, variant => "\n{problem_text(picture, story, variant)}")
 }
 
 // Each question's answer, and the working for its drawing as that was read back.
@@ -57,13 +52,16 @@ pub fn key(picture: Picture, made: [Variant]) -> List<Text> {
     result[at] == "Question {at + 1} (? = {answer})\n\n{marking_text(variant)}"
   }
 
-  var texts = List<Text>()
-  for index, variant in made {
-    heading = "Question {index + 1} (? = {picture.notation.label(variant.solution.answer)})"
-    texts.push("{heading}\n\n{marking_text(variant)}")
-  }
+  numbered("Question", made, it => " {answer_tag(picture, it)}\n\n{marking_text(it)}")
+}
 
-  texts
+// Returns a section for each variant, which has the title, its number and then the rest.
+inline fn numbered(title: Str, made: [Variant], rest: fn(Variant) -> Text) -> List<Text> {
+  List.filled_by(made.size, at => "{title} {at + 1}{rest(made[at])}")
+}
+
+fn answer_tag(picture: Picture, variant: Variant) -> Text {
+  "(? = {picture.notation.label(variant.solution.answer)})"
 }
 
 fn marking_text(variant: Variant) -> Text {
@@ -201,13 +199,7 @@ fn variant_sections(picture: Picture, story: Story, made: [Variant]) -> List<Tex
     result[at] == "Variant {at + 1} (? = {answer})\n{problem_text(picture, story, variant)}"
   }
 
-  var texts = List<Text>()
-  for index, variant in made {
-    heading = "Variant {index + 1} (? = {picture.notation.label(variant.solution.answer)})"
-    texts.push("{heading}\n{problem_text(picture, story, variant)}")
-  }
-
-  texts
+  numbered("Variant", made, it => " {answer_tag(picture, it)}\n{problem_text(picture, story, it)}")
 }
 
 // What a pupil is given: any story, with the variant's numbers, and then its drawing.

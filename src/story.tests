@@ -82,10 +82,16 @@ fn spellings(whole: Int, space: Str) -> List<(Text, Text)> {
     found.append([(spaced, "{whole}"), ("{spaced}.25", "{whole}.25")])
   }
 
-  for (sign, above, below) in [("½", 1, 2), ("¾", 3, 4), ("⅔", 2, 3), ("⅒", 1, 10), ("⅞", 7, 8)] {
-    found.push((sign, "{above}/{below}"))
+  for (fraction_char, above, below) in [
+    ("½", 1, 2),
+    ("¾", 3, 4),
+    ("⅔", 2, 3),
+    ("⅒", 1, 10),
+    ("⅞", 7, 8),
+  ] {
+    found.push((fraction_char, "{above}/{below}"))
     for before in ["{whole}", whole.with_commas(), spaced] {
-      for after in ["{sign}", "{space}{sign}", "{space}{above}/{below}"] {
+      for after in ["{fraction_char}", "{space}{fraction_char}", "{space}{above}/{below}"] {
         found.push(("{before}{after}", "{whole * below + above}/{below}"))
       }
     }
