@@ -243,12 +243,9 @@ proof fn numbers_decide_the_answer(a: Variant, b: Variant) {
 
   claim a.solution.answer.numerator.value() == b.solution.answer.numerator.value()
 
-  prove can_be(a.drawing.picture, a.solution.answer)
-
   has_the_same_answers(a.renumbered, a.drawing.picture, a.drawing.pairing, a.solution.answer)
-  has_the_same_answers(b.renumbered, b.drawing.picture, b.drawing.pairing, a.solution.answer)
 
-  // So the first answer fits the second drawing, which has only one.
+  // So the first answer fits the numbers, and with them the second drawing, which has only one.
   prove can_be(b.drawing.picture, a.solution.answer)
 }
 

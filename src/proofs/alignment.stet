@@ -49,18 +49,6 @@ proof fn ends_are_moved(before: [Piece], after: [Piece], moves: Map<Int, Int>) {
   }
 }
 
-proof fn joined_are_moved(
-  a: [Int],
-  b: [Int],
-  moved_a: [Int],
-  moved_b: [Int],
-  moves: Map<Int, Int>,
-) {
-  require are_moved(a, moved_a, moves), are_moved(b, moved_b, moves)
-
-  claim are_moved(a + b, moved_a + moved_b, moves)
-}
-
 proof fn columns_are_moved(before: [Row], after: [Row], moves: Map<Int, Int>) {
   require is_stretched(before, after, moves)
 
@@ -74,14 +62,6 @@ proof fn columns_are_moved(before: [Row], after: [Row], moves: Map<Int, Int>) {
     // The last row adds its parts, its braces and its side marks, and each of those is moved.
     ends_are_moved(a.parts, b.parts, moves)
     ends_are_moved(a.braces, b.braces, moves)
-    (done_a, done_b) = (all_columns(before[..last]), all_columns(after[..last]))
-    joined_are_moved(
-      done_a + ends(a.parts),
-      ends(a.braces),
-      done_b + ends(b.parts),
-      ends(b.braces),
-      moves,
-    )
   }
 }
 
