@@ -33,14 +33,14 @@
   second `?` are refused, with a line and a column. Emoji and names keep the joiners that they're
   spelled with, and an emoji is the same fill with or without a selector that it doesn't need.
 - A line ends at LF or CR LF. Any other line break is refused, even in the middle of a comment or a
-  story. Those may hold any other character.
-- A line of the story has a line number and breaks a column of `}`, as a comment does. A mistake in it
-  is refused even if no variant would be printed, but a mistake in the picture is reported first.
+  story. Those may hold any other character. They have line numbers, and break a column of `}`.
+- A mistake in the story is refused even if no variant would be printed, but a mistake in the picture
+  is reported first.
 - Only 0 to 9 are digits in a story, and only one `,` `.` or `/` joins two of them, so `12...30` is two
   numbers. `12,30` is one run that equals no label, and is printed as typed.
-- Thousands with spaces are taken whole, as those with commas are, so `1 200 000` isn't 1200. In a
-  mixed number the whole and the fraction also count by themselves, so `1½` is refused if a label is
-  0.5. The space in either may be of any kind, but not a tab.
+- Thousands with spaces are taken whole, as those with commas are, so `1 200 000` isn't 1200. The `½`
+  in `1½` also counts by itself, so `1½` is refused if a label is 0.5. The space in thousands or a
+  mixed number may be of any kind, but not a tab.
 - A story's braces can't have spaces in them, so `{ 12 }` is refused. A `>` with no words prints an
   empty line, with no indent.
 - A label is whole, and so can be held, by its value: `$50.00!` can be. `12 !` and `12! kg` are refused.
@@ -51,9 +51,8 @@
   fraction, they all are.
 - A picture with no single answer gets its equations, but no solution, drawing or variants. A
   contradiction is worked through to the line that is false.
-- A scale drawing is about 30 to 60 columns across, or more if labels need it. It grows without limit
-  until every edge is within a tenth of its width of the true place, so a long label on a thin part
-  makes it wide.
+- A scale drawing is about 30 to 60 columns across, or as much more as it takes for its labels to fit
+  with every edge within a tenth of its width of the true place.
 - A drawing drops comments, commas in numbers and a unit on the `?`.
 - A drawing lines up edges that the original didn't only where fills, or a label that is used twice,
   put them in one place whatever the numbers are. Edges that meet only because of the numbers, even
@@ -62,20 +61,17 @@
 - With `--even`, edges that would meet only because parts are 8 wide are a column apart too. Which one
   moves never depends on the numbers, so the smaller amount may be the wider. No part is widened just
   to line up edges that the original didn't.
-- With `--even`, a brace's label gets a space and a dash on each side, as in `{- 1200 -}`, even if
-  that widens a part. A scale drawing can squeeze it to `{-1200--}`.
+- A scale drawing can squeeze a brace's label to `{-1200--}`, where an even one has `{- 1200 -}`.
 - With `--even`, where either would reach an edge, a part with no fill is stretched sooner than all
   the parts of a fill.
 - With `--even`, a brace across a gap is as narrow as its label allows, which may be less than 8.
 - `--key --even` works from the even drawing, so its line numbers and the edges that it says line up
   are that drawing's.
 - Where the picture leaves some sizes open, the scale drawing picks some that fit, and says so.
-- In a variant every part is a whole number, even if the original had decimals. Every label that isn't
-  held changes, and no two variants share an answer with each other or the original.
-- In a variant, labels that are equal stay equal and those that differ stay different. Round hundreds
-  or thousands tend to stay round. With nothing held, a picture with many labels that are close
-  together gets larger numbers, to keep them apart, and they stay nearly in proportion, to keep them
-  in order.
+- No variant has the original's answer, or another's from the same run.
+- In a variant, round hundreds or thousands tend to stay round. With nothing held, a picture with many
+  labels that are close together gets larger numbers, to keep them apart, and they stay nearly in
+  proportion, to keep them in order.
 - With a label held, numbers within about 30% of the original's are tried first, and then ever further
   ones.
 - The same picture and seed always give the same variants.
